@@ -1,0 +1,116 @@
+// The hints that a person has given, which never contradict each other.
+//
+// Items that are joined, directly or through others, are fused into a *bundle*, which is named
+// after one of them. Two bundles are *rivals* if a hint separates an item of one from an item of
+// the other.
+
+import ./hint { Contradiction, Hint, is_conflict, obeys_all }
+import ./explain
+
+pub type Hints {
+  // Every hint that was accepted, in order.
+  pub readonly given: List<Hint>,
+  bundle_of: List<Int>,
+  // These two are indexed by a bundle's name, and are empty where no bundle has that name.
+  members: List<List<Int>>,
+  rivals: List<Set<Int>>,
+}
+
+pub data NoSuchItem { item: Int }
+
+NoSuchItem is Shown {
+  fn text(self) -> Text { "there's no item {@item}" }
+}
+
+// What the hints say about two items, directly or through a chain of joins.
+pub type Relation = together | apart | unknown
+
+pub fn Hints.new(item_count: Size) -> Hints {
+  Hints {
+    given: [],
+    bundle_of: List.filled_by(item_count, item => item),
+    members: List.filled_by(item_count, item => [item]),
+    rivals: List.filled(item_count, Set<Int>()),
+  }
+}
+
+// Adds the hints in order, and fails at the first that's refused.
+pub fn Hints.of(item_count: Size, given: [Hint]) -> Hints fails Contradiction | NoSuchItem {
+  var hints = Hints.new(item_count)
+  for hint in given { hints.add(hint) }
+  hints
+}
+
+pub fn Hints.item_count(self) -> Size { @bundle_of.size }
+
+pub fn Hints.relation(self, a: Int, b: Int) -> Relation {
+  require 0 <= a < @item_count(), 0 <= b < @item_count()
+
+  if @bundle_of[a] == @bundle_of[b] { return :together }
+  if @rivals[@bundle_of[a]].has(@bundle_of[b]) { :apart } else { :unknown }
+}
+
+// Records a hint, unless it names an item that doesn't exist or contradicts the earlier hints.
+pub fn Hints.add(edit self, hint: Hint) fails Contradiction | NoSuchItem {
+  (a, b) = hint.items()
+  if not 0 <= a < @item_count() { fail NoSuchItem { item: a } }
+  if not 0 <= b < @item_count() { fail NoSuchItem { item: b } }
+
+  match (hint, @relation(a, b)) {
+    (:join(_, _), :apart) | (:separate(_, _), :together) => fail @contradiction(hint)
+    (:join(_, _), :together) | (:separate(_, _), :apart) => {}
+    (:join(_, _), :unknown) => @fuse(@bundle_of[a], @bundle_of[b])
+    (:separate(_, _), :unknown) => {
+      @rivals[@bundle_of[a]].add(@bundle_of[b])
+      @rivals[@bundle_of[b]].add(@bundle_of[a])
+    }
+  }
+
+  @given.push(hint)
+}
+
+// Takes back a hint, however often and whichever way around it was given. Returns false if it
+// wasn't given. This replays all the other hints.
+pub fn Hints.retract(edit self, hint: Hint) -> Bool {
+  kept = @given.filter(other => other != hint and other != hint.mirrored())
+  if kept.size == @given.size { return false }
+  self = Hints.of(@item_count(), kept) catch _ { panic("fewer hints can't conflict") }
+  true
+}
+
+// The lighter bundle is the one that's renamed, so nothing is moved more than log n times.
+fn Hints.fuse(edit self, one: Int, other: Int) {
+  is_lighter = @members[one].size + @rivals[one].size < @members[other].size + @rivals[other].size
+  (gone, kept) = if is_lighter { (one, other) } else { (other, one) }
+
+  moved = @members[gone].take()
+  for item in moved { @bundle_of[item] = kept }
+  @members[kept].append(moved)
+
+  for rival in replace(edit @rivals[gone], Set<Int>()) {
+    @rivals[rival].swap_remove(gone)
+    @rivals[rival].add(kept)
+    @rivals[kept].add(rival)
+  }
+}
+
+fn Hints.contradiction(self, refused: Hint) -> Contradiction {
+  (a, b) = refused.items()
+  ends = match refused {
+    :separate(_, _) => (a, b)
+    :join(_, _) => @separation_between(@bundle_of[a], @bundle_of[b])
+  }
+
+  Contradiction { refused, chain: explain.chain(@item_count(), @given + [refused], ends) }
+}
+
+// The items of the earliest hint that makes two bundles rivals.
+fn Hints.separation_between(self, one: Int, other: Int) -> (Int, Int) {
+  for hint in @given {
+    :separate(a, b) = hint else continue
+    bundles = (@bundle_of[a], @bundle_of[b])
+    if bundles == (one, other) or bundles == (other, one) { return (a, b) }
+  }
+
+  panic("only a hint makes two bundles rivals")
+}

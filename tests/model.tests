@@ -1,0 +1,41 @@
+// A slow model, which answers by trying every way to group a few items. It's written from the
+// spec's words, and calls nothing of the package's.
+import hinted { Hint }
+
+// With so few items, generated hints often run into each other.
+pub const item_count = 6
+
+pub type Item = Int where 0 <= it < item_count
+
+// Two hints in three separate, since a few joins would leave nothing to decide.
+pub data Draw { a: Item, b: Item, kind: Int where 0 <= it < 3 }
+
+pub fn Draw.hint(self) -> Hint {
+  if @kind == 0 { :join(@a, @b) } else { :separate(@a, @b) }
+}
+
+pub fn is_obeyed(group_of: [Int], hints: [Hint]) -> Bool {
+  hints.all(hint => match hint {
+    :join(a, b) => group_of[a] == group_of[b]
+    :separate(a, b) => group_of[a] != group_of[b]
+  })
+}
+
+// Every grouping that obeys the hints, with its groups numbered in order of their first items.
+pub fn groupings(hints: [Hint], max_groups: Int = item_count) -> List<List<Int>> {
+  var partial: List<List<Int>> = [[]]
+  for _ in 0..item_count {
+    partial = partial.flat_map(start => {
+      in_use = (start.max() else -1) + 1
+      List.filled_by(min(in_use + 1, max_groups), group => start + [group])
+    })
+  }
+
+  partial.filter(group_of => is_obeyed(group_of, hints))
+}
+
+// Whether all of these groupings agree about two items.
+pub fn is_settled(possible: [List<Int>], a: Int, b: Int) -> Bool {
+  possible.all(group_of => group_of[a] == group_of[b])
+    or possible.all(group_of => group_of[a] != group_of[b])
+}
