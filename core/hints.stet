@@ -14,6 +14,8 @@ pub type Hints {
   // These two are indexed by a bundle's name, and are empty where no bundle has that name.
   members: List<List<Int>>,
   rivals: List<Set<Int>>,
+  // An item of each confirmed group. Those are bundles that are all each other's rivals.
+  anchors: List<Int>,
 }
 
 pub data NoSuchItem { item: Int }
@@ -31,6 +33,7 @@ pub fn Hints.new(item_count: Size) -> Hints {
     bundle_of: List.filled_by(item_count, item => item),
     members: List.filled_by(item_count, item => [item]),
     rivals: List.filled(item_count, Set<Int>()),
+    anchors: [],
   }
 }
 
@@ -50,6 +53,12 @@ pub fn Hints.relation(self, a: Int, b: Int) -> Relation {
   if @rivals[@bundle_of[a]].has(@bundle_of[b]) { :apart } else { :unknown }
 }
 
+// The groups that the hints keep separate from each other, in the order they were confirmed. The
+// first separation confirms two, and a bundle is added once it's separate from all the others.
+pub fn Hints.confirmed_groups(self) -> List<List<Int>> {
+  @anchors.map(anchor => @members[@bundle_of[anchor]].sorted())
+}
+
 // Records a hint, unless it names an item that doesn't exist or contradicts the earlier hints.
 pub fn Hints.add(edit self, hint: Hint) fails Contradiction | NoSuchItem {
   (a, b) = hint.items()
@@ -59,10 +68,16 @@ pub fn Hints.add(edit self, hint: Hint) fails Contradiction | NoSuchItem {
   match (hint, @relation(a, b)) {
     (:join(_, _), :apart) | (:separate(_, _), :together) => fail @contradiction(hint)
     (:join(_, _), :together) | (:separate(_, _), :apart) => {}
-    (:join(_, _), :unknown) => @fuse(@bundle_of[a], @bundle_of[b])
+    (:join(_, _), :unknown) => {
+      candidates = @candidates_after_join(a, b)
+      @fuse(@bundle_of[a], @bundle_of[b])
+      for item in candidates { @try_to_confirm(item) }
+    }
     (:separate(_, _), :unknown) => {
       @rivals[@bundle_of[a]].add(@bundle_of[b])
       @rivals[@bundle_of[b]].add(@bundle_of[a])
+      @try_to_confirm(a)
+      @try_to_confirm(b)
     }
   }
 
@@ -92,6 +107,22 @@ fn Hints.fuse(edit self, one: Int, other: Int) {
     @rivals[rival].add(kept)
     @rivals[kept].add(rival)
   }
+}
+
+// An item of each bundle that may become separate from every confirmed group when a joins b.
+fn Hints.candidates_after_join(self, a: Int, b: Int) -> List<Int> {
+  if @anchors.is_empty() { return [] }
+  if @is_confirmed(a) { return @rivals[@bundle_of[b]].keys() }
+  if @is_confirmed(b) { return @rivals[@bundle_of[a]].keys() }
+  [a]
+}
+
+fn Hints.is_confirmed(self, item: Int) -> Bool {
+  @anchors.any(anchor => @bundle_of[anchor] == @bundle_of[item])
+}
+
+fn Hints.try_to_confirm(edit self, item: Int) {
+  if @anchors.all(anchor => @relation(item, anchor) == :apart) { @anchors.push(item) }
 }
 
 fn Hints.contradiction(self, refused: Hint) -> Contradiction {
