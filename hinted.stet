@@ -3,9 +3,12 @@
 
 pub module
 
+import ./core/distances
 import ./core/hint
 import ./core/hints
 
+pub type Distances = distances.Distances
+pub type BadDistances = distances.BadDistances
 pub type Hint = hint.Hint
 pub type Hints = hints.Hints
 pub type Relation = hints.Relation

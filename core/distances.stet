@@ -1,0 +1,85 @@
+// How far each item is from each other.
+
+// Each pair is kept once, as a fraction of the largest distance. So the unit makes no difference,
+// and no sum of distances can overflow.
+pub type Distances { pub readonly item_count: Size, triangle: List<F64> }
+
+pub type BadDistances =
+  | wrong_row_size(Int)
+  | not_a_distance(Int, Int)
+  | not_symmetric(Int, Int)
+  | not_zero_to_itself(Int)
+
+BadDistances is Shown {
+  fn text(self) -> Text {
+    match self {
+      :wrong_row_size(row) => "row {row} doesn't have one distance for each item"
+      :not_a_distance(a, b) => "the distance between {a} and {b} is negative or isn't finite"
+      :not_symmetric(a, b) => "the distance from {a} to {b} isn't the distance from {b} to {a}"
+      :not_zero_to_itself(item) => "the distance from {item} to itself isn't 0"
+    }
+  }
+}
+
+// Calls `measure` once for each pair, with the lower item first. The distances needn't obey the
+// triangle inequality.
+pub fn Distances.by(item_count: Size, measure: fn(Int, Int) -> F64) -> Distances
+    fails BadDistances {
+  var triangle = List<F64>(), largest = 0.0
+  triangle.reserve_exact(row_start(item_count))
+  for b in 0..item_count {
+    for a in 0..b {
+      distance = measure(a, b)
+      if not is_distance(distance) { fail BadDistances.not_a_distance(a, b) }
+      triangle.push(distance)
+      if distance > largest { largest = distance }
+    }
+  }
+
+  if largest > 0.0 {
+    for edit distance in triangle { distance /= largest }
+  }
+
+  Distances { item_count, triangle }
+}
+
+// A table whose halves were worked out separately can differ by rounding, even in an F32.
+const rounding = 1e-6
+
+// Reads a square table. One that isn't symmetric, or doesn't have zeros on its diagonal, is more
+// likely to hold coordinates or similarities, which would give a wrong grouping and no error.
+pub fn Distances.of_rows(rows: [List<F64>]) -> Distances fails BadDistances {
+  var largest = 0.0
+  for a, row in rows {
+    if row.size != rows.size { fail BadDistances.wrong_row_size(a) }
+    for b, distance in row {
+      if a != b and not is_distance(distance) { fail BadDistances.not_a_distance(a, b) }
+      if a != b and distance > largest { largest = distance }
+    }
+  }
+
+  for a, row in rows {
+    if row[a].is_nan() or row[a].abs() > largest * rounding {
+      fail BadDistances.not_zero_to_itself(a)
+    }
+
+    for b in a + 1..row.size {
+      if (row[b] - rows[b][a]).abs() > row[b] * rounding { fail BadDistances.not_symmetric(a, b) }
+    }
+  }
+
+  Distances.by(rows.size, (a, b) => rows[b][a])
+}
+
+internal fn Distances.between(self, a: Int, b: Int) -> F64 {
+  if a == b { 0.0 } else { @triangle[row_start(max(a, b)) + min(a, b)] }
+}
+
+// The distances from an item to each of those before it.
+internal fn Distances.to_earlier(self, item: Int) -> [F64] {
+  @triangle[row_start(item)..row_start(item) + item]
+}
+
+fn is_distance(number: F64) -> Bool { number.is_finite() and number >= 0.0 }
+
+fn row_start(item: Int) -> Int { item * (item - 1) / 2 }
