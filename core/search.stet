@@ -1,0 +1,209 @@
+// Finds a way to put bundles in groups so that no two rivals share one. That's graph coloring,
+// which can take exponential time, so the search has a budget.
+
+pub type Outcome =
+  // Each bundle's group.
+  | found(List<Int>)
+  // The rivalries among these bundles alone need more groups.
+  | impossible(List<Int>)
+  | gave_up
+
+const unplaced = -1
+
+// A bundle gets its preferred group where that's easy. Each step back from a dead end takes one
+// from the budget.
+pub fn place(
+  rivals: [List<Int>],
+  group_count: Size,
+  preferred: [Int],
+  edit budget: Int,
+) -> Outcome {
+  require preferred.size == rivals.size
+
+  easy = easy_bundles(rivals, group_count)
+  var group_of = List.filled(rivals.size, unplaced)
+  for tangle in tangles(rivals, easy) {
+    match backtrack(
+      tangle.rivals,
+      group_count,
+      tangle.bundles.map(b => preferred[b]),
+      edit budget,
+    ) {
+      :found(groups) => for at, bundle in tangle.bundles { group_of[bundle] = groups[at] }
+      :impossible(_) => return :impossible(tangle.bundles)
+      :gave_up => return :gave_up
+    }
+  }
+
+  for bundle in reverse easy {
+    group_of[bundle] = free_group(rivals[bundle], group_of, preferred[bundle])
+  }
+
+  :found(group_of)
+}
+
+// A bundle with fewer rivals than there are groups always has room, so it can be set aside, and
+// that may make its rivals easy too. They have to be placed last, in the opposite order.
+fn easy_bundles(rivals: [List<Int>], group_count: Size) -> List<Int> {
+  var rivals_left = rivals.map(others => Int(others.size)), easy = List<Int>(), done = 0
+  for bundle, count in rivals_left {
+    if count < group_count { easy.push(bundle) }
+  }
+
+  while done < easy.size {
+    for rival in rivals[easy[done]] {
+      rivals_left[rival] -= 1
+      if rivals_left[rival] == group_count - 1 { easy.push(rival) }
+    }
+
+    done += 1
+  }
+
+  easy
+}
+
+// The preferred group if no rival is in it, or else the first that has no rival.
+fn free_group(rivals: [Int], group_of: [Int], preferred: Int) -> Int {
+  if rivals.all(rival => group_of[rival] != preferred) { return preferred }
+  taken = Set.of(rivals.map(rival => group_of[rival]))
+  var group = 0
+  while taken.has(group) { group += 1 }
+  group
+}
+
+// Bundles that aren't easy, and are linked by rivalries. Its rivals are positions in `bundles`.
+data Tangle { bundles: List<Int>, rivals: List<List<Int>> }
+
+// Each tangle is searched by itself, so that a dead end in one never undoes another. The smallest
+// come first, as they're the quickest to rule out.
+fn tangles(rivals: [List<Int>], easy: [Int]) -> List<Tangle> {
+  var is_easy = List.filled(rivals.size, false), position = List.filled(rivals.size, unplaced)
+  for bundle in easy { is_easy[bundle] = true }
+
+  var found = List<Tangle>()
+  for first in 0..rivals.size {
+    if is_easy[first] or position[first] != unplaced { continue }
+    var tangle = Tangle { bundles: [first], rivals: [] }
+    position[first] = 0
+    while tangle.rivals.size < tangle.bundles.size {
+      others = rivals[tangle.bundles[tangle.rivals.size]].filter(rival => not is_easy[rival])
+      for rival in others {
+        if position[rival] != unplaced { continue }
+        position[rival] = tangle.bundles.size
+        tangle.bundles.push(rival)
+      }
+
+      tangle.rivals.push(others.map(rival => position[rival]))
+    }
+
+    found.push(tangle)
+  }
+
+  found.sorted_by(tangle => tangle.bundles.size)
+}
+
+// A bundle that the search has reached, and the groups left to try for it, with the best last.
+data Choice { bundle: Int, untried: List<Int> }
+
+// Tries every placement, taking next the bundle that's barred from the most groups (DSATUR).
+fn backtrack(
+  rivals: [List<Int>],
+  group_count: Size,
+  preferred: [Int],
+  edit budget: Int,
+) -> Outcome {
+  var board = Board.new(rivals.size, group_count), trail = List<Choice>()
+  while board.most_barred(rivals) is some(bundle) {
+    var choice = Choice { bundle, untried: board.groups_to_try(bundle, preferred[bundle]) }
+    while choice.untried.is_empty() {
+      choice = trail.pop() else return :impossible(List.filled_by(rivals.size, at => at))
+      if budget <= 0 { return :gave_up }
+      budget -= 1
+      board.lift(choice.bundle, rivals[choice.bundle])
+    }
+
+    group = choice.untried.remove(choice.untried.size - 1)
+    board.put(choice.bundle, group, rivals[choice.bundle])
+    trail.push(choice)
+  }
+
+  :found(board.group_of)
+}
+
+// A placement that's partly made.
+type Board {
+  group_of: List<Int>,
+  group_sizes: List<Int>,
+  // For each bundle, how many of its rivals are in each group, and how many groups have any.
+  rivals_in: List<List<Int>>,
+  barred: List<Int>,
+  // The unplaced bundles, by how many groups they're barred from.
+  waiting: List<Set<Int>>,
+}
+
+fn Board.new(bundle_count: Size, group_count: Size) -> Board {
+  var waiting = List.filled(group_count + 1, Set<Int>())
+  for bundle in 0..bundle_count { waiting[0].add(bundle) }
+  Board {
+    group_of: List.filled(bundle_count, unplaced),
+    group_sizes: List.filled(group_count, 0),
+    rivals_in: List.filled(bundle_count, List.filled(group_count, 0)),
+    barred: List.filled(bundle_count, 0),
+    waiting,
+  }
+}
+
+fn Board.most_barred(self, rivals: [List<Int>]) -> Int? {
+  barred = try @waiting.find_last_where(bundles => not bundles.is_empty())
+  var best = @waiting[barred].key_at(0)
+
+  // Bundles that have no choice can be taken in any order.
+  if barred >= @group_sizes.size - 1 { return best }
+  for bundle in @waiting[barred] {
+    if rivals[bundle].size > rivals[best].size { best = bundle }
+  }
+
+  best
+}
+
+// Empty groups are interchangeable, so only one of them is worth trying.
+fn Board.groups_to_try(self, bundle: Int, preferred: Int) -> List<Int> {
+  var groups = List<Int>(), has_empty = @group_sizes[preferred] == 0
+  for group, size in @group_sizes {
+    if group == preferred or @rivals_in[bundle][group] > 0 or (size == 0 and has_empty) { continue }
+    if size == 0 { has_empty = true }
+    groups.push(group)
+  }
+
+  if @rivals_in[bundle][preferred] == 0 { groups.push(preferred) }
+  groups
+}
+
+fn Board.put(edit self, bundle: Int, group: Int, rivals: [Int]) {
+  @waiting[@barred[bundle]].swap_remove(bundle)
+  @group_of[bundle] = group
+  @group_sizes[group] += 1
+  for rival in rivals {
+    @rivals_in[rival][group] += 1
+    if @rivals_in[rival][group] == 1 { @set_barred(rival, @barred[rival] + 1) }
+  }
+}
+
+fn Board.lift(edit self, bundle: Int, rivals: [Int]) {
+  group = replace(edit @group_of[bundle], unplaced)
+  @group_sizes[group] -= 1
+  @waiting[@barred[bundle]].add(bundle)
+  for rival in rivals {
+    @rivals_in[rival][group] -= 1
+    if @rivals_in[rival][group] == 0 { @set_barred(rival, @barred[rival] - 1) }
+  }
+}
+
+fn Board.set_barred(edit self, bundle: Int, count: Int) {
+  if @group_of[bundle] == unplaced {
+    @waiting[@barred[bundle]].swap_remove(bundle)
+    @waiting[count].add(bundle)
+  }
+
+  @barred[bundle] = count
+}

@@ -1,0 +1,72 @@
+import random
+
+fn rivals_of(count: Size, pairs: [(Int, Int)]) -> List<List<Int>> {
+  var rivals = List.filled(count, List<Int>())
+  for (a, b) in pairs {
+    rivals[a].push(b)
+    rivals[b].push(a)
+  }
+
+  rivals
+}
+
+fn ring(count: Size) -> List<(Int, Int)> { List.filled_by(count, i => (i, (i + 1) % count)) }
+
+// Tries every group for each bundle in turn.
+fn can_extend(start: [Int], count: Size, pairs: [(Int, Int)], group_count: Size) -> Bool {
+  if pairs.any(((a, b)) => max(a, b) < start.size and start[a] == start[b]) { return false }
+  if start.size == count { return true }
+  for group in 0..group_count {
+    if can_extend(start + [group], count, pairs, group_count) { return true }
+  }
+
+  false
+}
+
+test "the search agrees with trying everything" (seed: u32) {
+  var rng = random.new(seed), pairs = List<(Int, Int)>(), budget = 1_000_000
+  count = rng.between(1, 9)
+  group_count = rng.between(1, 4)
+  density = rng.float()
+  for b in 0..count {
+    for a in 0..b {
+      if rng.chance(density) { pairs.push((a, b)) }
+    }
+  }
+
+  preferred = List.filled_by(count, _ => rng.below(group_count))
+  match place(rivals_of(count, pairs), group_count, preferred, edit budget) {
+    :found(group_of) => {
+      expect group_of.size == count and group_of.all(group => 0 <= group < group_count)
+      expect pairs.all(((a, b)) => group_of[a] != group_of[b])
+    }
+    :impossible(bundles) => {
+      among = pairs.filter(((a, b)) => bundles.has(a) and bundles.has(b))
+      expect not can_extend([], count, among, group_count)
+    }
+    :gave_up => panic("the budget is enough to try everything")
+  }
+}
+
+test "preferences that keep rivals apart are kept, at no cost" {
+  var budget = 0
+  preferred: List<Int> = [1, 0, 1, 0, 1, 1]
+  expect place(rivals_of(6, ring(4) + [(3, 4)]), 2, preferred, edit budget) == :found(preferred)
+}
+
+test "an odd ring doesn't fit in two groups, and what hangs off it isn't blamed" {
+  var budget = 100
+  outcome = place(rivals_of(7, ring(5) + [(4, 5)]), 2, List.filled(7, 0), edit budget)
+  expect outcome is :impossible(bundles) and bundles.sorted() == [0, 1, 2, 3, 4]
+}
+
+test "a search that runs out of budget doesn't say that there's no way" {
+  var budget = 2
+  expect place(rivals_of(5, ring(5)), 2, List.filled(5, 0), edit budget) == :gave_up
+}
+
+test "thirty mutual rivals are quickly found not to fit in 29 groups" {
+  var budget = 30
+  rivals = List.filled_by(30, a => List.filled_by(29, i => (a + 1 + i) % 30))
+  expect place(rivals, 29, List.filled(30, 0), edit budget) is :impossible(_)
+}
