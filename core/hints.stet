@@ -93,6 +93,10 @@ pub fn Hints.retract(edit self, hint: Hint) -> Bool {
   true
 }
 
+internal fn Hints.bundle_name(self, item: Int) -> Int { @bundle_of[item] }
+
+internal fn Hints.rival_names(self, item: Int) -> read Set<Int> { @rivals[@bundle_of[item]] }
+
 // The lighter bundle is the one that's renamed, so nothing is moved more than log n times.
 fn Hints.fuse(edit self, one: Int, other: Int) {
   is_lighter = @members[one].size + @rivals[one].size < @members[other].size + @rivals[other].size

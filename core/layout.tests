@@ -1,0 +1,66 @@
+import random
+import ./hints { Hints }
+
+// The cost, straight from its definition.
+fn plain_cost(problem: Problem, group_of: [Int]) -> F64 {
+  var cost = 0.0
+  for a, bundle in problem.bundles.of_item {
+    size = problem.bundles.of_item.count(other => group_of[other] == group_of[bundle])
+    for b, other in problem.bundles.of_item[..a] {
+      if group_of[other] == group_of[bundle] { cost += problem.distances.between(a, b) / F64(size) }
+    }
+  }
+
+  cost
+}
+
+fn keeps_rivals_apart(bundles: Bundles, group_of: [Int]) -> Bool {
+  for bundle, rivals in bundles.rivals {
+    if rivals.any(rival => group_of[rival] == group_of[bundle]) { return false }
+  }
+
+  true
+}
+
+// People write a huge number for "nothing alike", which swamps any sum that it's added to.
+type Scale = even | with_huge | with_ties
+
+fn random_distance(edit rng: random.Rng, scale: Scale) -> F64 {
+  match scale {
+    :even => rng.float()
+    :with_huge => if rng.chance(0.03) { 1e30 } else { rng.float() }
+    :with_ties => F64(rng.below(2))
+  }
+}
+
+test "no single move beats an improved layout" (seed: u32, scale: Scale) {
+  var rng = random.new(seed)
+  count = rng.between(1, 14)
+  group_count = rng.between(1, 4)
+  distances = Distances.by(count, (_, _) => random_distance(edit rng, scale))
+
+  // The hints are all true of the start.
+  item_groups = List.filled_by(count, _ => rng.below(group_count))
+  var hints = Hints.new(count)
+  for _ in 0..rng.below(count) {
+    (a, b) = (rng.below(count), rng.below(count))
+    hints.add(if item_groups[a] == item_groups[b] { :join(a, b) } else { :separate(a, b) })
+  }
+
+  bundles = Bundles.of(hints)
+  problem = Problem.new(distances, bundles, group_count)
+  start = bundles.members.map(items => item_groups[items[0]])
+  layout = improve(problem, start)
+  cost = plain_cost(problem, layout.group_of)
+  expect keeps_rivals_apart(bundles, layout.group_of)
+  expect (layout.cost() - cost).abs() <= cost * 1e-12 and cost <= plain_cost(problem, start)
+  for bundle in 0..bundles.count() {
+    for group in 0..group_count {
+      var moved = copy layout.group_of
+      moved[bundle] = group
+      if keeps_rivals_apart(bundles, moved) {
+        expect plain_cost(problem, moved) >= cost * (1.0 - 1e-9)
+      }
+    }
+  }
+}
