@@ -4,8 +4,10 @@
 pub module
 
 import ./core/distances
+import ./core/grouping
 import ./core/hint
 import ./core/hints
+import ./core/solve
 
 pub type Distances = distances.Distances
 pub type BadDistances = distances.BadDistances
@@ -14,3 +16,21 @@ pub type Hints = hints.Hints
 pub type Relation = hints.Relation
 pub type Contradiction = hint.Contradiction
 pub type NoSuchItem = hints.NoSuchItem
+pub type Grouping = grouping.Grouping
+pub type GroupLimit = solve.GroupLimit
+pub type Options = solve.Options
+pub type NotFound = solve.NotFound
+
+// Puts the items in at most `max_groups` groups, so that every hint is obeyed and the items of each
+// group are close. No small change improves the result, but it may not be the best there is.
+pub fn group(
+  distances: Distances,
+  hints: Hints,
+  max_groups: GroupLimit,
+  options: Options = Options {},
+) -> Grouping fails NotFound {
+  require distances.item_count == hints.item_count()
+  claim if succeeds { grouping.is_allowed(result.group_of, hints, max_groups) }
+
+  grouping.find(distances, hints, max_groups, options)
+}

@@ -74,18 +74,31 @@ pub fn Layout.of(problem: Problem, take group_of: List<Int>) -> Layout {
 
 pub fn Layout.cost(self) -> F64 { @tallies.sum(tally => tally.cost()) }
 
-// Moves bundles until no move lowers the cost. If the start keeps rivals apart, so does the result.
+// Groups that cost the same are left out, so that a huge one can't hide a gain among the others.
+fn Layout.beats(self, other: Layout) -> Bool {
+  var before = 0.0, after = 0.0
+  for group, tally in @tallies {
+    if tally.cost() == other.tallies[group].cost() { continue }
+    before += other.tallies[group].cost()
+    after += tally.cost()
+  }
+
+  before - after > before * least_gain / 2.0
+}
+
+// Moves and swaps bundles until that no longer lowers the cost. If the start keeps rivals apart, so
+// does the result.
 pub fn improve(problem: Problem, take start: List<Int>) -> Layout {
   var best = Layout.of(problem, start), limit = moves_per_bundle * problem.bundles.count()
   while limit > 0 {
     var trial = copy best
-    moves = trial.move_bundles(problem, limit)
+    moves = trial.descend(problem, limit)
     if moves == 0 { break }
 
     // Running sums drift, most of all when a huge distance passes through one. So a round of moves
     // only counts if fresh sums agree that it helped, and otherwise a shorter round is tried.
     fresh = Layout.of(problem, trial.group_of)
-    if fresh.cost() < best.cost() { best = fresh } else { limit = moves / 2 }
+    if fresh.beats(best) { best = fresh } else { limit = moves / 2 }
   }
 
   best
@@ -97,20 +110,31 @@ const moves_per_bundle = 4
 // A gain that's a smaller part of the cost than this may be only rounding.
 const least_gain = 1e-10
 
-// Moves one bundle at a time to the group that suits it best, and returns how many moved.
+// Makes changes that lower the cost, up to a limit, and returns how many it made. Swaps take longer
+// to weigh, so they wait until no single move helps.
+fn Layout.descend(edit self, problem: Problem, limit: Int) -> Int {
+  var changes = 0
+  while changes < limit {
+    var made = @move_bundles(problem, limit - changes)
+    if made == 0 { made = @swap_chains(problem, limit - changes) }
+    if made == 0 { break }
+    changes += made
+  }
+
+  changes
+}
+
+// Moves each bundle in turn to the group that suits it best, and returns how many moved.
 fn Layout.move_bundles(edit self, problem: Problem, limit: Int) -> Int {
   var moves = 0
-  loop {
-    before = moves
-    for bundle in 0..problem.bundles.count() {
-      if moves == limit { return moves }
-      group = @better_group(problem, bundle) else continue
-      @move(problem, bundle, group)
-      moves += 1
-    }
-
-    if moves == before { return moves }
+  for bundle in 0..problem.bundles.count() {
+    if moves == limit { break }
+    group = @better_group(problem, bundle) else continue
+    @move(problem, bundle, group)
+    moves += 1
   }
+
+  moves
 }
 
 fn Layout.better_group(self, problem: Problem, bundle: Int) -> Int? {
@@ -130,6 +154,85 @@ fn Layout.better_group(self, problem: Problem, bundle: Int) -> Int? {
   }
 
   best
+}
+
+// A bundle can't move alone to a group that has a rival of its own. But it can trade places with
+// those rivals, if their rivals in its group come too, and so on (a Kempe chain). Returns how many
+// such swaps it made.
+fn Layout.swap_chains(edit self, problem: Problem, limit: Int) -> Int {
+  var swaps = 0, weighed = Set<(Int, Int)>()
+  for bundle, rivals in problem.bundles.rivals {
+    for rival in rivals {
+      if swaps == limit { return swaps }
+      (own, other) = (@group_of[bundle], @group_of[rival])
+      if weighed.has((bundle, other)) { continue }
+
+      chain = @chain(problem.bundles, bundle, other)
+      leaving = chain.filter(link => @group_of[link] == own)
+      arriving = chain.filter(link => @group_of[link] == other)
+      for link in leaving { weighed.add((link, other)) }
+      for link in arriving { weighed.add((link, own)) }
+      if not @swap_helps(problem, leaving, arriving) { continue }
+
+      for link in leaving { @move(problem, link, other) }
+      for link in arriving { @move(problem, link, own) }
+      swaps += 1
+    }
+  }
+
+  swaps
+}
+
+// The bundles that rivalries link to this one, within its group and one other.
+fn Layout.chain(self, bundles: Bundles, first: Int, other: Int) -> List<Int> {
+  var chain = Set.of([first]), done = 0
+  while done < chain.size {
+    for rival in bundles.rivals[chain.key_at(done)] {
+      if @group_of[rival] == other or @group_of[rival] == @group_of[first] { chain.add(rival) }
+    }
+
+    done += 1
+  }
+
+  chain.into_list()
+}
+
+// Each list has some bundles of one group.
+fn Layout.swap_helps(self, problem: Problem, leaving: [Int], arriving: [Int]) -> Bool {
+  (own, other) = (@group_of[leaving[0]], @group_of[arriving[0]])
+  (out, into) = (Part.of(problem, leaving), Part.of(problem, arriving))
+  across = sum_between(problem.distances, out.items, into.items)
+  before = @tallies[own].cost() + @tallies[other].cost()
+  after = @traded(problem, own, out, into, across).cost()
+    + @traded(problem, other, into, out, across).cost()
+  before - after > before * least_gain
+}
+
+// A group's tally if one part left it and another came in. `across` is the sum between the two.
+fn Layout.traded(self, problem: Problem, group: Int, out: Part, into: Part, across: F64) -> Tally {
+  rest = @tallies[group].minus(out.tally, @sum_to(group, out.items))
+  to_rest = @sum_to(group, into.items) - across
+  if to_rest >= across * 1e-4 { return rest.plus(into.tally, to_rest) }
+
+  // The subtraction lost too many digits, as it does when two rivals are hugely far apart.
+  gone = Set.of(out.items)
+  var staying = List<Int>()
+  for item, bundle in problem.bundles.of_item {
+    if @group_of[bundle] == group and not gone.has(item) { staying.push(item) }
+  }
+
+  rest.plus(into.tally, sum_between(problem.distances, into.items, staying))
+}
+
+data Part { items: List<Int>, tally: Tally }
+
+fn Part.of(problem: Problem, bundles: [Int]) -> Part {
+  items = bundles.flat_map(bundle => problem.bundles.members[bundle]).sorted()
+  Part { items, tally: Tally { size: items.size, within: sum_within(problem.distances, items) } }
+}
+
+fn sum_between(distances: Distances, these: [Int], those: [Int]) -> F64 {
+  these.sum(a => those.sum(b => distances.between(a, b)))
 }
 
 fn Layout.sum_to(self, group: Int, items: [Int]) -> F64 {

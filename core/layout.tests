@@ -22,6 +22,22 @@ fn keeps_rivals_apart(bundles: Bundles, group_of: [Int]) -> Bool {
   true
 }
 
+// Moves a bundle, and then sends any rival that's in the way to the other of the two groups.
+fn moved_with_rivals(bundles: Bundles, before: [Int], bundle: Int, to: Int) -> List<Int> {
+  var after = copy before
+  after[bundle] = to
+  while not keeps_rivals_apart(bundles, after) {
+    for other, rivals in bundles.rivals {
+      is_in_the_way = rivals.any(rival => after[rival] == after[other])
+      if is_in_the_way and after[other] == before[other] {
+        after[other] = if before[other] == to { before[bundle] } else { to }
+      }
+    }
+  }
+
+  after
+}
+
 // People write a huge number for "nothing alike", which swamps any sum that it's added to.
 type Scale = even | with_huge | with_ties
 
@@ -33,7 +49,19 @@ fn random_distance(edit rng: random.Rng, scale: Scale) -> F64 {
   }
 }
 
-test "no single move beats an improved layout" (seed: u32, scale: Scale) {
+test "no move or swap beats an improved layout" (seed: u32, scale: Scale) {
+  expect_no_better_change(seed, scale)
+}
+
+test "a swap is still weighed rightly when its rivals are hugely far apart" {
+  expect_no_better_change(9830114, :with_huge)
+}
+
+test "a group with a huge cost doesn't stop the others from improving" {
+  expect_no_better_change(4266685278, :with_huge)
+}
+
+fn expect_no_better_change(seed: u32, scale: Scale) {
   var rng = random.new(seed)
   count = rng.between(1, 14)
   group_count = rng.between(1, 4)
@@ -56,11 +84,8 @@ test "no single move beats an improved layout" (seed: u32, scale: Scale) {
   expect (layout.cost() - cost).abs() <= cost * 1e-12 and cost <= plain_cost(problem, start)
   for bundle in 0..bundles.count() {
     for group in 0..group_count {
-      var moved = copy layout.group_of
-      moved[bundle] = group
-      if keeps_rivals_apart(bundles, moved) {
-        expect plain_cost(problem, moved) >= cost * (1.0 - 1e-9)
-      }
+      moved = moved_with_rivals(bundles, layout.group_of, bundle, group)
+      expect plain_cost(problem, moved) >= cost * (1.0 - 1e-9)
     }
   }
 }

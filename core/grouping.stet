@@ -1,0 +1,75 @@
+// The grouping that a caller gets.
+
+import ./bundles { Bundles }
+import ./distances { Distances }
+import ./hint { Hint, obeys_all }
+import ./hints { Hints }
+import ./layout { Problem }
+import ./solve { GroupLimit, NotFound, Options }
+
+pub data Grouping {
+  // Each item's group. The groups are numbered from 0, in order of their first items.
+  group_of: List<Int>,
+}
+
+// The items of each group.
+pub fn Grouping.groups(self) -> List<List<Int>> {
+  var groups = List<List<Int>>()
+  for item, group in @group_of {
+    groups.grow_to(group + 1, [])
+    groups[group].push(item)
+  }
+
+  groups
+}
+
+pub fn find(
+  distances: Distances,
+  hints: Hints,
+  max_groups: GroupLimit,
+  options: Options,
+) -> Grouping fails NotFound {
+  claim if succeeds { is_allowed(result.group_of, hints, max_groups) }
+
+  bundles = Bundles.of(hints)
+  var budget: Int = options.search_limit
+  problem = Problem.new(distances, bundles, min(max_groups, bundles.count()))
+  layout = solve.best_layout(problem, options, edit budget)
+  Grouping { group_of: checked(item_groups(bundles, layout.group_of), hints, max_groups) }
+}
+
+// Turns each bundle's group into each item's, and numbers the groups by their first items.
+pub fn item_groups(bundles: Bundles, bundle_groups: [Int]) -> List<Int> {
+  var numbers = Map<Int, Int>(), group_of = List<Int>()
+  for bundle in bundles.of_item {
+    next = numbers.size
+    group_of.push(numbers.get_or_insert(bundle_groups[bundle], next))
+  }
+
+  group_of
+}
+
+// Every item is in one of the allowed groups, and every hint is obeyed.
+pub spec fn is_allowed(group_of: [Int], hints: Hints, max_groups: Int) -> Bool {
+  group_of.size == hints.item_count()
+    and (every group in group_of { 0 <= group < max_groups })
+    and obeys_all(group_of, hints.given)
+}
+
+// The searches aren't proved, so what they find is held to the hints as they were given.
+pub fn checked(take group_of: List<Int>, hints: Hints, max_groups: Int) -> List<Int> {
+  claim result == old group_of and is_allowed(result, hints, max_groups)
+
+  is_right = group_of.size == hints.item_count()
+    and group_of.all(group => 0 <= group < max_groups)
+    and hints.given.all(hint => is_obeyed(group_of, hint))
+  if not is_right { panic("a search found a grouping that isn't allowed") }
+  group_of
+}
+
+fn is_obeyed(group_of: [Int], hint: Hint) -> Bool {
+  (a, b) = hint.items()
+  0 <= a < group_of.size
+    and 0 <= b < group_of.size
+    and (group_of[a] == group_of[b]) == (hint is :join(_, _))
+}

@@ -1,0 +1,56 @@
+// Finds a good layout that keeps rivals apart, or says why it found none.
+
+import random
+import ./layout { Layout, Problem }
+import ./search
+import ./seeding
+
+pub type GroupLimit = Int where it >= 1
+
+pub data Options {
+  // The same input and seed always give the same result.
+  seed: Int = 0,
+  // How many first guesses are improved. The best result is kept.
+  starts: Int where it >= 1 = 8,
+  // How many times one call may step back from a dead end, as it looks for a way to keep separated
+  // items apart.
+  search_limit: Size = 1_000_000,
+}
+
+// The hints don't contradict each other, and yet there's no answer.
+pub type NotFound =
+  // It's certain that the hints about these items need more groups than were allowed.
+  | too_few_groups(List<Int>)
+  // The search reached its limit, so there may or may not be an answer.
+  | gave_up
+
+NotFound is Shown {
+  fn text(self) -> Text {
+    match self {
+      :too_few_groups(items) => "the hints about items {items} need more groups than are allowed"
+      :gave_up => "the search gave up, and a higher search_limit may find an answer"
+    }
+  }
+}
+
+pub fn best_layout(problem: Problem, options: Options, edit budget: Int) -> Layout fails NotFound {
+  var rng = random.new(options.seed), best: Layout? = none
+  for _ in 0..options.starts {
+    guess = seeding.guess(problem, edit rng)
+    match search.place(problem.bundles.rivals, problem.group_count, guess, edit budget) {
+      :found(start) => {
+        improved = layout.improve(problem, start)
+        if best is some(kept) and kept.cost() <= improved.cost() { continue }
+        best = improved
+      }
+      :impossible(bundles) => {
+        items = bundles.flat_map(bundle => problem.bundles.members[bundle])
+        fail NotFound.too_few_groups(items.sorted())
+      }
+      // Another guess may need no budget.
+      :gave_up => {}
+    }
+  }
+
+  best else fail NotFound.gave_up
+}
