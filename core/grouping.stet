@@ -32,9 +32,8 @@ pub fn find(
   claim if succeeds { is_allowed(result.group_of, hints, max_groups) }
 
   bundles = Bundles.of(hints)
-  var budget: Int = options.search_limit
   problem = Problem.new(distances, bundles, min(max_groups, bundles.count()))
-  layout = solve.best_layout(problem, options, edit budget)
+  layout = solve.best_layout(problem, options)
   Grouping { group_of: checked(item_groups(bundles, layout.group_of), hints, max_groups) }
 }
 

@@ -1,6 +1,9 @@
 // Finds a way to put bundles in groups so that no two rivals share one. That's graph coloring,
 // which can take exponential time, so the search has a budget.
 
+import random
+import ./repair { Repair }
+
 pub type Outcome =
   // Each bundle's group.
   | found(List<Int>)
@@ -10,25 +13,24 @@ pub type Outcome =
 
 const unplaced = -1
 
-// A bundle gets its preferred group where that's easy. Each step back from a dead end takes one
-// from the budget.
+// Several searches can share one budget. A step mends one clash, or goes back from one dead end.
+pub data Budget { steps: Int, rng: random.Rng }
+
+pub fn Budget.new(steps: Size, seed: Int) -> Budget { Budget { steps, rng: random.new(seed) } }
+
+// A bundle gets its preferred group where that's easy.
 pub fn place(
   rivals: [List<Int>],
   group_count: Size,
   preferred: [Int],
-  edit budget: Int,
+  edit budget: Budget,
 ) -> Outcome {
   require preferred.size == rivals.size
 
   easy = easy_bundles(rivals, group_count)
   var group_of = List.filled(rivals.size, unplaced)
   for tangle in tangles(rivals, easy) {
-    match backtrack(
-      tangle.rivals,
-      group_count,
-      tangle.bundles.map(b => preferred[b]),
-      edit budget,
-    ) {
+    match untangle(tangle.rivals, group_count, tangle.bundles.map(b => preferred[b]), edit budget) {
       :found(groups) => for at, bundle in tangle.bundles { group_of[bundle] = groups[at] }
       :impossible(_) => return :impossible(tangle.bundles)
       :gave_up => return :gave_up
@@ -102,23 +104,45 @@ fn tangles(rivals: [List<Int>], easy: [Int]) -> List<Tangle> {
   found.sorted_by(tangle => tangle.bundles.size)
 }
 
+// Mending stays close to the preferred groups, and only backtracking can rule a tangle out. There's
+// no telling which is needed, so they take ever longer turns.
+fn untangle(
+  rivals: [List<Int>],
+  group_count: Size,
+  preferred: [Int],
+  edit budget: Budget,
+) -> Outcome {
+  var repair = Repair.new(rivals, group_count, preferred), turn = 4 * rivals.size
+  loop {
+    for _ in 0..min(turn, budget.steps / 2) {
+      if repair.is_done() { break }
+      repair.step(rivals, edit budget.rng)
+      budget.steps -= 1
+    }
+
+    if repair.is_done() { return :found(repair.group_of) }
+
+    allowed = min(turn, budget.steps)
+    var left = allowed
+    outcome = backtrack(rivals, group_count, preferred, edit left)
+    budget.steps -= allowed - left
+    if outcome is not :gave_up or budget.steps == 0 { return outcome }
+    turn *= 2
+  }
+}
+
 // A bundle that the search has reached, and the groups left to try for it, with the best last.
 data Choice { bundle: Int, untried: List<Int> }
 
 // Tries every placement, taking next the bundle that's barred from the most groups (DSATUR).
-fn backtrack(
-  rivals: [List<Int>],
-  group_count: Size,
-  preferred: [Int],
-  edit budget: Int,
-) -> Outcome {
+fn backtrack(rivals: [List<Int>], group_count: Size, preferred: [Int], edit steps: Int) -> Outcome {
   var board = Board.new(rivals.size, group_count), trail = List<Choice>()
   while board.most_barred(rivals) is some(bundle) {
     var choice = Choice { bundle, untried: board.groups_to_try(bundle, preferred[bundle]) }
     while choice.untried.is_empty() {
       choice = trail.pop() else return :impossible(List.filled_by(rivals.size, at => at))
-      if budget <= 0 { return :gave_up }
-      budget -= 1
+      if steps == 0 { return :gave_up }
+      steps -= 1
       board.lift(choice.bundle, rivals[choice.bundle])
     }
 

@@ -1,5 +1,3 @@
-import random
-
 fn rivals_of(count: Size, pairs: [(Int, Int)]) -> List<List<Int>> {
   var rivals = List.filled(count, List<Int>())
   for (a, b) in pairs {
@@ -24,7 +22,7 @@ fn can_extend(start: [Int], count: Size, pairs: [(Int, Int)], group_count: Size)
 }
 
 test "the search agrees with trying everything" (seed: u32) {
-  var rng = random.new(seed), pairs = List<(Int, Int)>(), budget = 1_000_000
+  var rng = random.new(seed), pairs = List<(Int, Int)>(), budget = Budget.new(1_000_000, 0)
   count = rng.between(1, 9)
   group_count = rng.between(1, 4)
   density = rng.float()
@@ -49,24 +47,36 @@ test "the search agrees with trying everything" (seed: u32) {
 }
 
 test "preferences that keep rivals apart are kept, at no cost" {
-  var budget = 0
+  var budget = Budget.new(0, 0)
   preferred: List<Int> = [1, 0, 1, 0, 1, 1]
   expect place(rivals_of(6, ring(4) + [(3, 4)]), 2, preferred, edit budget) == :found(preferred)
 }
 
 test "an odd ring doesn't fit in two groups, and what hangs off it isn't blamed" {
-  var budget = 100
+  var budget = Budget.new(100, 0)
   outcome = place(rivals_of(7, ring(5) + [(4, 5)]), 2, List.filled(7, 0), edit budget)
   expect outcome is :impossible(bundles) and bundles.sorted() == [0, 1, 2, 3, 4]
 }
 
 test "a search that runs out of budget doesn't say that there's no way" {
-  var budget = 2
+  var budget = Budget.new(2, 0)
   expect place(rivals_of(5, ring(5)), 2, List.filled(5, 0), edit budget) == :gave_up
 }
 
 test "thirty mutual rivals are quickly found not to fit in 29 groups" {
-  var budget = 30
+  var budget = Budget.new(60, 0)
   rivals = List.filled_by(30, a => List.filled_by(29, i => (a + 1 + i) % 30))
   expect place(rivals, 29, List.filled(30, 0), edit budget) is :impossible(_)
+}
+
+test "a tangle that's too large to try in full is mended from a rough guess" {
+  var rng = random.new(1), pairs = Set<(Int, Int)>(), budget = Budget.new(100_000, 0)
+  while pairs.size < 4000 {
+    (a, b) = (rng.below(400), rng.below(400))
+    if a < b and a % 5 != b % 5 { pairs.add((a, b)) }
+  }
+
+  rough = List.filled_by(400, bundle => if rng.chance(0.7) { bundle % 5 } else { rng.below(5) })
+  outcome = place(rivals_of(400, pairs.keys()), 5, rough, edit budget)
+  expect outcome is :found(group_of) and pairs.all(((a, b)) => group_of[a] != group_of[b])
 }

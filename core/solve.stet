@@ -12,9 +12,8 @@ pub data Options {
   seed: Int = 0,
   // How many first guesses are improved. The best result is kept.
   starts: Int where it >= 1 = 8,
-  // How many times one call may step back from a dead end, as it looks for a way to keep separated
-  // items apart.
-  search_limit: Size = 1_000_000,
+  // How many steps may go into looking for a way to keep separated items apart.
+  search_limit: Size = 5_000_000,
 }
 
 // The hints don't contradict each other, and yet there's no answer.
@@ -33,8 +32,9 @@ NotFound is Shown {
   }
 }
 
-pub fn best_layout(problem: Problem, options: Options, edit budget: Int) -> Layout fails NotFound {
+pub fn best_layout(problem: Problem, options: Options) -> Layout fails NotFound {
   var rng = random.new(options.seed), best: Layout? = none
+  var budget = search.Budget.new(options.search_limit, options.seed)
   for _ in 0..options.starts {
     guess = seeding.guess(problem, edit rng)
     match search.place(problem.bundles.rivals, problem.group_count, guess, edit budget) {
