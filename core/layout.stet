@@ -104,6 +104,27 @@ pub fn improve(problem: Problem, take start: List<Int>) -> Layout {
   best
 }
 
+// Brings a first guess closer to keeping rivals apart, by fining each pair that shares a group and
+// raising the fine by stages. So the bundles that give way are those that the distances hold least
+// firmly. Some clashes may be left.
+pub fn ease(problem: Problem, take guess: List<Int>) -> List<Int> {
+  if problem.bundles.rivals.all(rivals => rivals.is_empty()) { return guess }
+
+  var layout = Layout.of(problem, guess)
+  for share in fines {
+    fine = share * layout.cost() / F64(problem.bundles.of_item.size)
+    for _ in 0..sweeps_per_fine {
+      if layout.move_bundles(problem, problem.bundles.count(), fine) == 0 { break }
+    }
+  }
+
+  layout.group_of
+}
+
+// Each fine is a share of what an average item costs.
+const fines = [0.0, 0.03, 0.06, 0.125, 0.25, 0.5, 1.0, 2.0, 4.0]
+const sweeps_per_fine = 10
+
 // How long a round of moves may go on before its sums are worked out afresh.
 const moves_per_bundle = 4
 
@@ -115,7 +136,7 @@ const least_gain = 1e-10
 fn Layout.descend(edit self, problem: Problem, limit: Int) -> Int {
   var changes = 0
   while changes < limit {
-    var made = @move_bundles(problem, limit - changes)
+    var made = @move_bundles(problem, limit - changes, F64.infinity())
     if made == 0 { made = @swap_chains(problem, limit - changes) }
     if made == 0 { break }
     changes += made
@@ -124,12 +145,13 @@ fn Layout.descend(edit self, problem: Problem, limit: Int) -> Int {
   changes
 }
 
-// Moves each bundle in turn to the group that suits it best, and returns how many moved.
-fn Layout.move_bundles(edit self, problem: Problem, limit: Int) -> Int {
+// Moves each bundle in turn to the group that suits it best, and returns how many moved. Sharing a
+// group with a rival costs `fine`.
+fn Layout.move_bundles(edit self, problem: Problem, limit: Int, fine: F64) -> Int {
   var moves = 0
   for bundle in 0..problem.bundles.count() {
     if moves == limit { break }
-    group = @better_group(problem, bundle) else continue
+    group = @better_group(problem, bundle, fine) else continue
     @move(problem, bundle, group)
     moves += 1
   }
@@ -137,20 +159,22 @@ fn Layout.move_bundles(edit self, problem: Problem, limit: Int) -> Int {
   moves
 }
 
-fn Layout.better_group(self, problem: Problem, bundle: Int) -> Int? {
+fn Layout.better_group(self, problem: Problem, bundle: Int, fine: F64) -> Int? {
   items = problem.bundles.members[bundle]
   part = Tally { size: items.size, within: problem.inner[bundle] }
   own = @group_of[bundle]
   left = @tallies[own].minus(part, @sum_to(own, items))
+  var rivals_in = List.filled(@tallies.size, 0)
+  for rival in problem.bundles.rivals[bundle] { rivals_in[@group_of[rival]] += 1 }
 
   var best: Int? = none, best_gain = 0.0
   for group, tally in @tallies {
     if group == own { continue }
     before = @tallies[own].cost() + tally.cost()
-    gain = before - left.cost() - tally.plus(part, @sum_to(group, items)).cost()
-    if gain <= best_gain or gain <= before * least_gain { continue }
-    if problem.bundles.rivals[bundle].any(rival => @group_of[rival] == group) { continue }
-    (best, best_gain) = (group, gain)
+    var gain = before - left.cost() - tally.plus(part, @sum_to(group, items)).cost()
+    more_clashes = rivals_in[group] - rivals_in[own]
+    if more_clashes != 0 { gain -= fine * F64(more_clashes) }
+    if gain > best_gain and gain > before * least_gain { (best, best_gain) = (group, gain) }
   }
 
   best

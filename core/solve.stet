@@ -36,7 +36,7 @@ pub fn best_layout(problem: Problem, options: Options) -> Layout fails NotFound 
   var rng = random.new(options.seed), best: Layout? = none
   var budget = search.Budget.new(options.search_limit, options.seed)
   for _ in 0..options.starts {
-    guess = seeding.guess(problem, edit rng)
+    guess = layout.ease(problem, seeding.guess(problem, edit rng))
     match search.place(problem.bundles.rivals, problem.group_count, guess, edit budget) {
       :found(start) => {
         improved = layout.improve(problem, start)

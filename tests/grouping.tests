@@ -1,4 +1,5 @@
 import hinted { Hint, Hints, NotFound, Options }
+import random
 import ./model
 import ./samples { Case, line }
 
@@ -47,4 +48,16 @@ test "a grouping is found just when the model has one" (case: Case, seed: Int) {
 
     expect model.groupings(about_those, case.max_groups).is_empty()
   }
+}
+
+test "many true separations help the grouping, and don't tangle it up" {
+  var rng = random.new(each(1, 2, 3)), hints = Hints.new(300)
+  distances = samples.clouds(300, 8, edit rng)
+  unhinted = samples.mistakes(hinted.group(distances, hints, 8).group_of, 8)
+  while hints.given.size < 3500 {
+    hint = samples.true_hint(rng.below(300), rng.below(300), 8)
+    if hint is :separate(_, _) { hints.add(hint) }
+  }
+
+  expect samples.mistakes(hinted.group(distances, hints, 8).group_of, 8) < unhinted
 }

@@ -1,5 +1,6 @@
 // Inputs that several files of tests share.
-import hinted { Distances, Hints }
+import hinted { Distances, Hint, Hints }
+import random
 import ./model { Draw }
 
 // Items that lie along a line.
@@ -26,4 +27,33 @@ pub fn Case.hints(self) -> Hints {
   }
 
   hints
+}
+
+// Overlapping clouds of points in six dimensions. Item i really belongs to cloud `i % cloud_count`.
+pub fn clouds(item_count: Size, cloud_count: Size, edit rng: random.Rng) -> Distances {
+  centers = List.filled_by(cloud_count, _ => List.filled_by(6, _ => rng.normal()))
+  points =
+    List.filled_by(item_count, item => centers[item % cloud_count].map(x => x + rng.normal()))
+  Distances.by(item_count, (a, b) => {
+    var sum = 0.0
+    for axis, x in points[a] { sum += (x - points[b][axis]).powi(2) }
+    sum.sqrt()
+  })
+}
+
+// What someone who knows the clouds would say.
+pub fn true_hint(a: Int, b: Int, cloud_count: Size) -> Hint {
+  if a % cloud_count == b % cloud_count { :join(a, b) } else { :separate(a, b) }
+}
+
+// How many pairs a grouping gets wrong.
+pub fn mistakes(group_of: [Int], cloud_count: Size) -> Int {
+  var count = 0
+  for b, group in group_of {
+    for a in 0..b {
+      if (group_of[a] == group) != (a % cloud_count == b % cloud_count) { count += 1 }
+    }
+  }
+
+  count
 }
