@@ -7,6 +7,7 @@ import ./core/distances
 import ./core/grouping
 import ./core/hint
 import ./core/hints
+import ./core/placement
 import ./core/solve
 
 pub type Distances = distances.Distances
@@ -17,6 +18,7 @@ pub type Relation = hints.Relation
 pub type Contradiction = hint.Contradiction
 pub type NoSuchItem = hints.NoSuchItem
 pub type Grouping = grouping.Grouping
+pub type Placement = placement.Placement
 pub type GroupLimit = solve.GroupLimit
 pub type Options = solve.Options
 pub type NotFound = solve.NotFound

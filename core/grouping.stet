@@ -5,11 +5,14 @@ import ./distances { Distances }
 import ./hint { Hint, obeys_all }
 import ./hints { Hints }
 import ./layout { Problem }
+import ./placement { Placement }
 import ./solve { GroupLimit, NotFound, Options }
 
 pub data Grouping {
   // Each item's group. The groups are numbered from 0, in order of their first items.
   group_of: List<Int>,
+  // For each item, whether the hints forced it into that group.
+  placements: List<Placement>,
 }
 
 // The items of each group.
@@ -34,7 +37,8 @@ pub fn find(
   bundles = Bundles.of(hints)
   problem = Problem.new(distances, bundles, min(max_groups, bundles.count()))
   layout = solve.best_layout(problem, options)
-  Grouping { group_of: checked(item_groups(bundles, layout.group_of), hints, max_groups) }
+  group_of = checked(item_groups(bundles, layout.group_of), hints, max_groups)
+  Grouping { group_of, placements: placement.mark(group_of, hints.given, max_groups) }
 }
 
 // Turns each bundle's group into each item's, and numbers the groups by their first items.
