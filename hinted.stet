@@ -8,6 +8,7 @@ import ./core/grouping
 import ./core/hint
 import ./core/hints
 import ./core/placement
+import ./core/question
 import ./core/solve
 
 pub type Distances = distances.Distances
@@ -19,6 +20,7 @@ pub type Contradiction = hint.Contradiction
 pub type NoSuchItem = hints.NoSuchItem
 pub type Grouping = grouping.Grouping
 pub type Placement = placement.Placement
+pub type Question = question.Question
 pub type GroupLimit = solve.GroupLimit
 pub type Options = solve.Options
 pub type NotFound = solve.NotFound
@@ -35,4 +37,18 @@ pub fn group(
   claim if succeeds { grouping.is_allowed(result.group_of, hints, max_groups) }
 
   grouping.find(distances, hints, max_groups, options)
+}
+
+// Picks the item whose place is least certain, and an item of the confirmed group that it most
+// likely belongs to. Either answer leaves a grouping possible. Returns none once the hints settle
+// every pair.
+pub fn next_question(
+  distances: Distances,
+  hints: Hints,
+  max_groups: GroupLimit,
+  options: Options = Options {},
+) -> Question? fails NotFound {
+  require distances.item_count == hints.item_count()
+
+  question.next(distances, hints, max_groups, options)
 }

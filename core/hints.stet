@@ -15,7 +15,7 @@ pub type Hints {
   members: List<List<Int>>,
   rivals: List<Set<Int>>,
   // An item of each confirmed group. Those are bundles that are all each other's rivals.
-  anchors: List<Int>,
+  internal readonly anchors: List<Int>,
 }
 
 pub data NoSuchItem { item: Int }
@@ -91,6 +91,20 @@ pub fn Hints.retract(edit self, hint: Hint) -> Bool {
   if kept.size == @given.size { return false }
   self = Hints.of(@item_count(), kept) catch _ { panic("fewer hints can't conflict") }
   true
+}
+
+// Once all the groups that there can be are confirmed, an item that's separate from all but one of
+// them belongs to that one. This adds those joins, and any that they lead to in the same way.
+internal fn Hints.eliminate(edit self, max_groups: Int) {
+  if @anchors.size != max_groups { return }
+
+  var waiting = List.filled_by(@item_count(), item => item)
+  while waiting.pop() is some(item) {
+    if @rival_names(item).size < max_groups - 1 or @is_confirmed(item) { continue }
+    [anchor] = @anchors.filter(other => @relation(item, other) == :unknown) else continue
+    waiting.extend(@rival_names(item).keys())
+    @add(:join(item, anchor)) catch _ { panic("a hint about an unknown pair is accepted") }
+  }
 }
 
 internal fn Hints.bundle_name(self, item: Int) -> Int { @bundle_of[item] }

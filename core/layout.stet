@@ -74,6 +74,17 @@ pub fn Layout.of(problem: Problem, take group_of: List<Int>) -> Layout {
 
 pub fn Layout.cost(self) -> F64 { @tallies.sum(tally => tally.cost()) }
 
+pub fn Layout.group_of_item(self, problem: Problem, item: Int) -> Int {
+  @group_of[problem.bundles.of_item[item]]
+}
+
+// The mean distance from a bundle's items to a group's, or none if the group is empty.
+pub fn Layout.mean_distance(self, problem: Problem, bundle: Int, group: Int) -> F64? {
+  items = problem.bundles.members[bundle]
+  pairs = items.size * @tallies[group].size
+  if pairs == 0 { none } else { @sum_to(group, items) / F64(pairs) }
+}
+
 // Groups that cost the same are left out, so that a huge one can't hide a gain among the others.
 fn Layout.beats(self, other: Layout) -> Bool {
   var before = 0.0, after = 0.0

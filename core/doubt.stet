@@ -1,0 +1,60 @@
+// Weighs how sure the distances are of each bundle's place.
+
+import ./hints { Hints }
+import ./layout { Layout, Problem }
+
+// The bundles that may or may not belong with one of the anchors, least certain first. The anchors
+// are items that are all in different groups of the layout.
+pub fn least_certain_first(
+  problem: Problem,
+  layout: Layout,
+  known: Hints,
+  anchors: [Int],
+) -> List<Int> {
+  var ranked = List<(F64, Int)>()
+  for bundle, items in problem.bundles.members {
+    if anchors.all(anchor => known.relation(items[0], anchor) != :unknown) { continue }
+    ruled_out = anchors
+      .filter(anchor => known.relation(items[0], anchor) == :apart)
+      .map(anchor => layout.group_of_item(problem, anchor))
+    ranked.push((doubt(problem, layout, bundle, Set.of(ruled_out)), bundle))
+  }
+
+  ranked.sorted_by(((amount, _)) => -amount).map(((_, bundle)) => bundle)
+}
+
+// How near a bundle's nearest group is, compared with its second nearest. That's 1 for a toss-up,
+// and 0 when there's no contest. Groups that aren't confirmed yet count too, so that they get
+// found.
+fn doubt(problem: Problem, layout: Layout, bundle: Int, ruled_out: Set<Int>) -> F64 {
+  var nearest = F64.infinity(), second = F64.infinity()
+  for group in 0..problem.group_count {
+    if ruled_out.has(group) { continue }
+    distance = layout.mean_distance(problem, bundle, group) else continue
+    if distance < nearest {
+      (nearest, second) = (distance, nearest)
+    } else if distance < second {
+      second = distance
+    }
+  }
+
+  if nearest == second { 1.0 } else { nearest / second }
+}
+
+// The anchors, starting with the one that a bundle most likely belongs with.
+pub fn likeliest_first(problem: Problem, layout: Layout, bundle: Int, anchors: [Int]) -> List<Int> {
+  anchors.sorted_by(anchor => {
+    layout.mean_distance(problem, bundle, layout.group_of_item(problem, anchor))
+      else panic("an anchor's group isn't empty")
+  })
+}
+
+// Until a group is confirmed, items are compared with the largest bundle, or of several, the one
+// whose place is the most certain.
+pub fn stand_in_anchor(problem: Problem, layout: Layout) -> Int? {
+  bundle = try List.filled_by(problem.bundles.count(), at => at).min_by(at => {
+    (-problem.bundles.members[at].size, doubt(problem, layout, at, Set<Int>()))
+  })
+
+  problem.bundles.members[bundle][0]
+}

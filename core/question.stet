@@ -1,0 +1,125 @@
+// Picks the next pair of items to ask a person about.
+//
+// With a limit on groups, answers can settle a pair in roundabout ways, and no short list of rules
+// finds them all. So a pair is only asked about once there's a grouping for each of the two
+// answers.
+
+import ./bundles { Bundles }
+import ./distances { Distances }
+import ./doubt
+import ./grouping
+import ./hint { Hint }
+import ./hints { Hints }
+import ./layout { Layout, Problem }
+import ./search { Budget }
+import ./solve { GroupLimit, NotFound, Options }
+
+// Does `item`, whose place is in doubt, belong with `other`?
+pub data Question { item: Int, other: Int }
+
+// The hint to add, given the person's answer.
+pub fn Question.answer(self, is_together: Bool) -> Hint {
+  if is_together { :join(@item, @other) } else { :separate(@item, @other) }
+}
+
+pub fn next(
+  distances: Distances,
+  hints: Hints,
+  max_groups: GroupLimit,
+  options: Options,
+) -> Question? fails NotFound {
+  bundles = Bundles.of(hints)
+  problem = Problem.new(distances, bundles, min(max_groups, bundles.count()))
+  layout = solve.best_layout(problem, options)
+  if max_groups == 1 { return none }
+
+  (question, other_way) = try open_pair(problem, layout, hints, max_groups, options)
+  one = grouping.checked(grouping.item_groups(bundles, layout.group_of), hints, max_groups)
+  another = grouping.checked(other_way, hints, max_groups)
+  Question { item, other } = question
+  if (one[item] == one[other]) == (another[item] == another[other]) {
+    panic("the two groupings give the same answer")
+  }
+
+  question
+}
+
+// Returns a question, and a grouping that answers it the other way than the layout does.
+fn open_pair(
+  problem: Problem,
+  layout: Layout,
+  hints: Hints,
+  max_groups: GroupLimit,
+  options: Options,
+) -> (Question, List<Int>)? fails NotFound {
+  // These are the hints, and what has been found to follow from them.
+  var known = copy hints, budget = Budget.new(options.search_limit, options.seed)
+
+  // What's learned in one pass may confirm more groups, and so raise new questions.
+  loop {
+    known.eliminate(max_groups)
+    anchors: List<Int> = if known.anchors.is_empty() {
+      [try doubt.stand_in_anchor(problem, layout)]
+    } else {
+      known.anchors
+    }
+
+    doubtful = doubt.least_certain_first(problem, layout, known, anchors)
+    if doubtful.is_empty() { return none }
+
+    var has_given_up = false
+    for bundle in doubtful {
+      for anchor in doubt.likeliest_first(problem, layout, bundle, anchors) {
+        if known.relation(problem.bundles.members[bundle][0], anchor) != :unknown { continue }
+        question = closest_pair(problem, bundle, problem.bundles.of_item[anchor])
+        is_together = layout.group_of[bundle] == layout.group_of_item(problem, anchor)
+        match suppose(problem, layout, known, question.answer(not is_together), edit budget) {
+          :found(group_of) => return (question, group_of)
+          :impossible(_) => {
+            known.add(question.answer(is_together)) catch _ { panic("the layout obeys it") }
+            known.eliminate(max_groups)
+          }
+          :gave_up if budget.steps == 0 => fail NotFound.gave_up
+          :gave_up => has_given_up = true
+        }
+      }
+    }
+
+    if has_given_up { fail NotFound.gave_up }
+  }
+}
+
+// The two items that a person should find easiest to compare.
+fn closest_pair(problem: Problem, bundle: Int, confirmed: Int) -> Question {
+  (items, others) = (problem.bundles.members[bundle][..], problem.bundles.members[confirmed][..])
+  var best = Question { item: items[0], other: others[0] }, least = F64.infinity()
+  for item in items {
+    for other in others {
+      distance = problem.distances.between(item, other)
+      if distance < least { (best, least) = (Question { item, other }, distance) }
+    }
+  }
+
+  best
+}
+
+// Looks for each item's group, given one more hint about a pair whose relation is unknown. It only
+// spends a part of the budget, so that one hard pair doesn't keep easy ones from being asked.
+fn suppose(
+  problem: Problem,
+  layout: Layout,
+  known: Hints,
+  hint: Hint,
+  edit budget: Budget,
+) -> search.Outcome {
+  var supposed = copy known
+  supposed.add(hint) catch _ { panic("a hint about an unknown pair is accepted") }
+  bundles = Bundles.of(supposed)
+  preferred = bundles.members.map(items => layout.group_of_item(problem, items[0]))
+
+  held_back = budget.steps - budget.steps.ceil_div(4)
+  budget.steps -= held_back
+  outcome = search.place(bundles.rivals, problem.group_count, preferred, edit budget)
+  budget.steps += held_back
+  if outcome is :found(groups) { :found(grouping.item_groups(bundles, groups)) } else { outcome }
+}

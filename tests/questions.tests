@@ -1,0 +1,79 @@
+import hinted { Hint, Hints, Options, Question }
+import random
+import ./model
+import ./samples { Case, line }
+
+test "it asks about the item between two groups, and the nearest item of the likelier one" {
+  hints = Hints.of(7, [:separate(0, 6), :join(0, 1)])
+  distances = line([0, 2, 3, 9, 20, 21, 22])
+  expect hinted.next_question(distances, hints, 2) == Question { item: 3, other: 1 }
+}
+
+test "an item that's ruled out of one group is asked about the next" {
+  distances = line([0, 1, 9, 20, 21, -1, -2])
+  var hints = Hints.of(7, [:join(0, 1), :join(3, 4), :join(5, 6)])
+  for (a, b) in [(0, 3), (0, 6), (3, 6), (2, 0)] { hints.add(:separate(a, b)) }
+  expect hinted.next_question(distances, hints, 3) == Question { item: 2, other: 5 }
+}
+
+test "the last group isn't asked about, unless there's room for another" {
+  hints = Hints.of(3, [:separate(0, 1), :separate(1, 2)])
+  expect hinted.next_question(line([0, 5, 1]), hints, 2) is none
+  expect hinted.next_question(line([0, 5, 1]), hints, 3) == Question { item: 2, other: 0 }
+}
+
+// With three groups, 0 and 3 have to be together, since both are separate from 1 and 2.
+const diamond: List<Hint> = [
+  :separate(4, 0),
+  :separate(0, 1),
+  :separate(0, 2),
+  :separate(1, 2),
+  :separate(3, 1),
+  :separate(3, 2),
+]
+
+test "a pair that's settled in a roundabout way isn't asked about" {
+  var hints = Hints.of(5, diamond)
+  distances = line([0, 10, 20, each(0..30), 30])
+  while hinted.next_question(distances, hints, 3) is some(question) {
+    expect question.item != 3 and question.other != 3
+    hints.add(question.answer(each(true, false)))
+  }
+
+  expect hints.given.size == diamond.size + 1
+}
+
+test "giving up isn't passed off as having nothing to ask" {
+  // The grouping takes no search, but it takes one to learn whether 3 could be apart from 0.
+  hints = Hints.of(5, diamond)
+  distances = line([0, 100, 200, 66, 100])
+  options = Options { search_limit: 0 }
+  expect hinted.group(distances, hints, 3, options) succeeds
+  expect hinted.next_question(distances, hints, 3, options) fails :gave_up
+  expect hinted.next_question(distances, hints, 3) is not none
+}
+
+test "there's nothing to ask about fewer than two items, or one group" {
+  expect hinted.next_question(line([]), Hints.new(0), 2) is none
+  expect hinted.next_question(line([1]), Hints.new(1), 2) is none
+  expect hinted.next_question(line([1, 2, 3]), Hints.new(3), 1) is none
+}
+
+test "however a person answers, only open pairs are asked, until none is left" (
+  case: Case,
+  seed: Int,
+) {
+  var hints = case.hints(), rng = random.new(seed)
+  if model.groupings(hints.given, case.max_groups).is_empty() {
+    expect hinted.next_question(case.distances(), hints, case.max_groups) fails :too_few_groups(_)
+    return
+  }
+
+  while hinted.next_question(case.distances(), hints, case.max_groups) is some(question) {
+    possible = model.groupings(hints.given, case.max_groups)
+    expect not model.is_settled(possible, question.item, question.other)
+    hints.add(question.answer(rng.chance(0.4)))
+  }
+
+  expect model.groupings(hints.given, case.max_groups).size == 1
+}
