@@ -7,6 +7,7 @@ import ./core/distances
 import ./core/grouping
 import ./core/hint
 import ./core/hints
+import ./core/links
 import ./core/placement
 import ./core/question
 import ./core/solve
@@ -15,7 +16,7 @@ pub type Distances = distances.Distances
 pub type BadDistances = distances.BadDistances
 pub type Hint = hint.Hint
 pub type Hints = hints.Hints
-pub type Relation = hints.Relation
+pub type Relation = links.Relation
 pub type Contradiction = hint.Contradiction
 pub type NoSuchItem = hints.NoSuchItem
 pub type Grouping = grouping.Grouping

@@ -1,19 +1,13 @@
 // The hints that a person has given, which never contradict each other.
-//
-// Items that are joined, directly or through others, are fused into a *bundle*, which is named
-// after one of them. Two bundles are *rivals* if a hint separates an item of one from an item of
-// the other.
 
 import ./hint { Contradiction, Hint, is_conflict, obeys_all }
 import ./explain
+import ./links { Links, Relation }
 
 pub type Hints {
   // Every hint that was accepted, in order.
   pub readonly given: List<Hint>,
-  bundle_of: List<Int>,
-  // These two are indexed by a bundle's name, and are empty where no bundle has that name.
-  members: List<List<Int>>,
-  rivals: List<Set<Int>>,
+  links: Links,
   // An item of each confirmed group. Those are bundles that are all each other's rivals.
   internal readonly anchors: List<Int>,
 }
@@ -24,17 +18,8 @@ NoSuchItem is Shown {
   fn text(self) -> Text { "there's no item {@item}" }
 }
 
-// What the hints say about two items, directly or through a chain of joins.
-pub type Relation = together | apart | unknown
-
 pub fn Hints.new(item_count: Size) -> Hints {
-  Hints {
-    given: [],
-    bundle_of: List.filled_by(item_count, item => item),
-    members: List.filled_by(item_count, item => [item]),
-    rivals: List.filled(item_count, Set<Int>()),
-    anchors: [],
-  }
+  Hints { given: [], links: Links.new(item_count), anchors: [] }
 }
 
 // Adds the hints in order, and fails at the first that's refused.
@@ -44,19 +29,18 @@ pub fn Hints.of(item_count: Size, given: [Hint]) -> Hints fails Contradiction | 
   hints
 }
 
-pub fn Hints.item_count(self) -> Size { @bundle_of.size }
+pub fn Hints.item_count(self) -> Size { @links.bundle_of.size }
 
 pub fn Hints.relation(self, a: Int, b: Int) -> Relation {
   require 0 <= a < @item_count(), 0 <= b < @item_count()
 
-  if @bundle_of[a] == @bundle_of[b] { return :together }
-  if @rivals[@bundle_of[a]].has(@bundle_of[b]) { :apart } else { :unknown }
+  @links.relation(a, b)
 }
 
 // The groups that the hints keep separate from each other, in the order they were confirmed. The
 // first separation confirms two, and a bundle is added once it's separate from all the others.
 pub fn Hints.confirmed_groups(self) -> List<List<Int>> {
-  @anchors.map(anchor => @members[@bundle_of[anchor]].sorted())
+  @anchors.map(anchor => @links.members[@bundle_name(anchor)].sorted())
 }
 
 // Records a hint, unless it names an item that doesn't exist or contradicts the earlier hints.
@@ -65,23 +49,22 @@ pub fn Hints.add(edit self, hint: Hint) fails Contradiction | NoSuchItem {
   if not 0 <= a < @item_count() { fail NoSuchItem { item: a } }
   if not 0 <= b < @item_count() { fail NoSuchItem { item: b } }
 
+  var candidates = List<Int>()
   match (hint, @relation(a, b)) {
     (:join(_, _), :apart) | (:separate(_, _), :together) => fail @contradiction(hint)
     (:join(_, _), :together) | (:separate(_, _), :apart) => {}
     (:join(_, _), :unknown) => {
       candidates = @candidates_after_join(a, b)
-      @fuse(@bundle_of[a], @bundle_of[b])
-      for item in candidates { @try_to_confirm(item) }
+      @links.join(a, b)
     }
     (:separate(_, _), :unknown) => {
-      @rivals[@bundle_of[a]].add(@bundle_of[b])
-      @rivals[@bundle_of[b]].add(@bundle_of[a])
-      @try_to_confirm(a)
-      @try_to_confirm(b)
+      candidates = [a, b]
+      @links.separate(a, b)
     }
   }
 
   @given.push(hint)
+  for item in candidates { @try_to_confirm(item) }
 }
 
 // Takes back a hint, however often and whichever way around it was given. Returns false if it
@@ -107,36 +90,22 @@ internal fn Hints.eliminate(edit self, max_groups: Int) {
   }
 }
 
-internal fn Hints.bundle_name(self, item: Int) -> Int { @bundle_of[item] }
+internal fn Hints.bundle_name(self, item: Int) -> Int { @links.bundle_of[item] }
 
-internal fn Hints.rival_names(self, item: Int) -> read Set<Int> { @rivals[@bundle_of[item]] }
-
-// The lighter bundle is the one that's renamed, so nothing is moved more than log n times.
-fn Hints.fuse(edit self, one: Int, other: Int) {
-  is_lighter = @members[one].size + @rivals[one].size < @members[other].size + @rivals[other].size
-  (gone, kept) = if is_lighter { (one, other) } else { (other, one) }
-
-  moved = @members[gone].take()
-  for item in moved { @bundle_of[item] = kept }
-  @members[kept].append(moved)
-
-  for rival in replace(edit @rivals[gone], Set<Int>()) {
-    @rivals[rival].swap_remove(gone)
-    @rivals[rival].add(kept)
-    @rivals[kept].add(rival)
-  }
+internal fn Hints.rival_names(self, item: Int) -> read Set<Int> {
+  @links.rivals[@bundle_name(item)]
 }
 
 // An item of each bundle that may become separate from every confirmed group when a joins b.
 fn Hints.candidates_after_join(self, a: Int, b: Int) -> List<Int> {
   if @anchors.is_empty() { return [] }
-  if @is_confirmed(a) { return @rivals[@bundle_of[b]].keys() }
-  if @is_confirmed(b) { return @rivals[@bundle_of[a]].keys() }
+  if @is_confirmed(a) { return @rival_names(b).keys() }
+  if @is_confirmed(b) { return @rival_names(a).keys() }
   [a]
 }
 
 fn Hints.is_confirmed(self, item: Int) -> Bool {
-  @anchors.any(anchor => @bundle_of[anchor] == @bundle_of[item])
+  @anchors.any(anchor => @bundle_name(anchor) == @bundle_name(item))
 }
 
 fn Hints.try_to_confirm(edit self, item: Int) {
@@ -147,7 +116,7 @@ fn Hints.contradiction(self, refused: Hint) -> Contradiction {
   (a, b) = refused.items()
   ends = match refused {
     :separate(_, _) => (a, b)
-    :join(_, _) => @separation_between(@bundle_of[a], @bundle_of[b])
+    :join(_, _) => @separation_between(@bundle_name(a), @bundle_name(b))
   }
 
   Contradiction { refused, chain: explain.chain(@item_count(), @given + [refused], ends) }
@@ -157,7 +126,7 @@ fn Hints.contradiction(self, refused: Hint) -> Contradiction {
 fn Hints.separation_between(self, one: Int, other: Int) -> (Int, Int) {
   for hint in @given {
     :separate(a, b) = hint else continue
-    bundles = (@bundle_of[a], @bundle_of[b])
+    bundles = (@bundle_name(a), @bundle_name(b))
     if bundles == (one, other) or bundles == (other, one) { return (a, b) }
   }
 
