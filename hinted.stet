@@ -36,6 +36,7 @@ pub fn group(
 ) -> Grouping fails NotFound {
   require distances.item_count == hints.item_count()
   claim if succeeds { grouping.is_allowed(result.group_of, hints, max_groups) }
+  claim if succeeds { grouping.is_marked(result, hints, max_groups) }
 
   grouping.find(distances, hints, max_groups, options)
 }
@@ -50,6 +51,7 @@ pub fn next_question(
   options: Options = Options {},
 ) -> Question? fails NotFound {
   require distances.item_count == hints.item_count()
+  claim if succeeds and result is some(asked) { asked.is_open(hints, max_groups) }
 
   question.next(distances, hints, max_groups, options)
 }

@@ -2,7 +2,7 @@
 
 import ./bundles { Bundles }
 import ./distances { Distances }
-import ./hint { Hint, obeys_all }
+import ./hint { Hint }
 import ./hints { Hints }
 import ./layout { Problem }
 import ./placement { Placement }
@@ -32,7 +32,9 @@ pub fn find(
   max_groups: GroupLimit,
   options: Options,
 ) -> Grouping fails NotFound {
-  claim if succeeds { is_allowed(result.group_of, hints, max_groups) }
+  claim if succeeds {
+    is_allowed(result.group_of, hints, max_groups) and is_marked(result, hints, max_groups)
+  }
 
   bundles = Bundles.of(hints)
   problem = Problem.new(distances, bundles, min(max_groups, bundles.count()))
@@ -54,9 +56,14 @@ pub fn item_groups(bundles: Bundles, bundle_groups: [Int]) -> List<Int> {
 
 // Every item is in one of the allowed groups, and every hint is obeyed.
 pub spec fn is_allowed(group_of: [Int], hints: Hints, max_groups: Int) -> Bool {
-  group_of.size == hints.item_count()
-    and (every group in group_of { 0 <= group < max_groups })
-    and obeys_all(group_of, hints.given)
+  hints.allow(group_of) and every group in group_of { 0 <= group < max_groups }
+}
+
+// An item is marked as forced just if the hints leave it nowhere else to go.
+pub spec fn is_marked(grouping: Grouping, hints: Hints, max_groups: Int) -> Bool {
+  grouping.placements.size == grouping.group_of.size and every item, mark in grouping.placements {
+    mark.is_forced() == placement.is_stuck(item, grouping.group_of, hints.given, max_groups)
+  }
 }
 
 // The searches aren't proved, so what they find is held to the hints as they were given.

@@ -11,6 +11,37 @@ pub type Hints {
   // An item of each confirmed group. Those are bundles that are all each other's rivals.
   internal readonly anchors: List<Int>,
 }
+  // The links say all that the hints do, and no more.
+  claim every hint in @given { is_recorded(@links, hint) }
+  claim every group_of: List<Int> {
+    if group_of.size == @links.bundle_of.size and obeys_all(group_of, @given) {
+      @links.agrees_with(group_of)
+    }
+  }
+  claim every anchor in @anchors { 0 <= anchor < @links.bundle_of.size }
+  claim every i in 0..@anchors.size {
+    every j in 0..i { @links.relation(@anchors[i], @anchors[j]) == :apart }
+  }
+
+spec fn is_recorded(links: Links, hint: Hint) -> Bool {
+  count = links.bundle_of.size
+  match hint {
+    :join(a, b) => 0 <= a < count and 0 <= b < count and links.relation(a, b) == :together
+    :separate(a, b) => 0 <= a < count and 0 <= b < count and links.relation(a, b) == :apart
+  }
+}
+
+// Whether a grouping has each item, and obeys every hint.
+pub spec fn Hints.allow(self, group_of: [Int]) -> Bool {
+  group_of.size == @item_count() and obeys_all(group_of, @given)
+}
+
+// The hints that were accepted never contradict each other, as a group for each bundle obeys them.
+pub proof fn can_be_obeyed(hints: Hints) {
+  claim any group_of: List<Int> { hints.allow(group_of) }
+
+  prove hints.allow(hints.links.bundle_of)
+}
 
 pub data NoSuchItem { item: Int }
 
@@ -19,13 +50,22 @@ NoSuchItem is Shown {
 }
 
 pub fn Hints.new(item_count: Size) -> Hints {
+  claim result.item_count() == item_count and result.given.is_empty()
+
   Hints { given: [], links: Links.new(item_count), anchors: [] }
 }
 
 // Adds the hints in order, and fails at the first that's refused.
 pub fn Hints.of(item_count: Size, given: [Hint]) -> Hints fails Contradiction | NoSuchItem {
+  claim if succeeds { result.item_count() == item_count and result.given == given }
+
   var hints = Hints.new(item_count)
-  for hint in given { hints.add(hint) }
+  for at, hint in given {
+    invariant hints.item_count() == item_count and hints.given == given[..at]
+
+    hints.add(hint)
+  }
+
   hints
 }
 
@@ -33,6 +73,11 @@ pub fn Hints.item_count(self) -> Size { @links.bundle_of.size }
 
 pub fn Hints.relation(self, a: Int, b: Int) -> Relation {
   require 0 <= a < @item_count(), 0 <= b < @item_count()
+  claim every group_of: List<Int> {
+    if @allow(group_of) and result != :unknown {
+      (group_of[a] == group_of[b]) == (result == :together)
+    }
+  }
 
   @links.relation(a, b)
 }
@@ -40,11 +85,32 @@ pub fn Hints.relation(self, a: Int, b: Int) -> Relation {
 // The groups that the hints keep separate from each other, in the order they were confirmed. The
 // first separation confirms two, and a bundle is added once it's separate from all the others.
 pub fn Hints.confirmed_groups(self) -> List<List<Int>> {
+  claim result.size == @anchors.size
+  claim every i, these in result {
+    every j, those in result {
+      every a in these {
+        every b in those {
+          0 <= a < @item_count()
+            and 0 <= b < @item_count()
+            and @relation(a, b) == if i == j { :together } else { :apart }
+        }
+      }
+    }
+  }
+
   @anchors.map(anchor => @links.members[@bundle_name(anchor)].sorted())
 }
 
 // Records a hint, unless it names an item that doesn't exist or contradicts the earlier hints.
 pub fn Hints.add(edit self, hint: Hint) fails Contradiction | NoSuchItem {
+  claim if succeeds { @given == old @given + [hint] } else { identical(self, old self) }
+  claim @item_count() == (old self).item_count()
+  claim (fails NoSuchItem)
+    == not (0 <= hint.items().0 < @item_count() and 0 <= hint.items().1 < @item_count())
+  claim if fails Contradiction(conflict) {
+    conflict.refused == hint and is_conflict(conflict.chain, @given + [hint])
+  }
+
   (a, b) = hint.items()
   if not 0 <= a < @item_count() { fail NoSuchItem { item: a } }
   if not 0 <= b < @item_count() { fail NoSuchItem { item: b } }
@@ -70,6 +136,8 @@ pub fn Hints.add(edit self, hint: Hint) fails Contradiction | NoSuchItem {
 // Takes back a hint, however often and whichever way around it was given. Returns false if it
 // wasn't given. This replays all the other hints.
 pub fn Hints.retract(edit self, hint: Hint) -> Bool {
+  claim @given == (old @given).filter(other => other != hint and other != hint.mirrored())
+
   kept = @given.filter(other => other != hint and other != hint.mirrored())
   if kept.size == @given.size { return false }
   self = Hints.of(@item_count(), kept) catch _ { panic("fewer hints can't conflict") }
@@ -109,10 +177,14 @@ fn Hints.is_confirmed(self, item: Int) -> Bool {
 }
 
 fn Hints.try_to_confirm(edit self, item: Int) {
+  require 0 <= item < @item_count()
+
   if @anchors.all(anchor => @relation(item, anchor) == :apart) { @anchors.push(item) }
 }
 
 fn Hints.contradiction(self, refused: Hint) -> Contradiction {
+  claim result.refused == refused and is_conflict(result.chain, @given + [refused])
+
   (a, b) = refused.items()
   ends = match refused {
     :separate(_, _) => (a, b)

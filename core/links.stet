@@ -13,8 +13,43 @@ pub type Links {
   pub readonly members: List<List<Int>>,
   pub readonly rivals: List<Set<Int>>,
 }
+  claim @members.size == @bundle_of.size and @rivals.size == @bundle_of.size
+  claim every item, bundle in @bundle_of {
+    0 <= bundle < @members.size and @members[bundle].has(item)
+  }
+  claim every bundle, items in @members {
+    every item in items { 0 <= item < @bundle_of.size and @bundle_of[item] == bundle }
+  }
+  claim every bundle, others in @rivals {
+    every rival in others {
+      0 <= rival < @rivals.size and rival != bundle and @rivals[rival].has(bundle)
+    }
+  }
+
+// Whether a grouping puts each item with its bundle's name, and no two rivals together.
+pub spec fn Links.agrees_with(self, group_of: [Int]) -> Bool {
+  group_of.size == @bundle_of.size
+    and (every item, bundle in @bundle_of { group_of[item] == group_of[bundle] })
+    and every bundle, others in @rivals {
+      every rival in others { group_of[bundle] != group_of[rival] }
+    }
+}
+
+// Whether all that was known earlier is still known.
+pub spec fn Links.keeps(self, earlier: Links) -> Bool {
+  @bundle_of.size == earlier.bundle_of.size and every a in 0..@bundle_of.size {
+    every b in 0..@bundle_of.size {
+      earlier.relation(a, b) == :unknown or @relation(a, b) == earlier.relation(a, b)
+    }
+  }
+}
 
 pub fn Links.new(item_count: Size) -> Links {
+  claim result.bundle_of.size == item_count
+  claim every group_of: List<Int> {
+    if group_of.size == item_count { result.agrees_with(group_of) }
+  }
+
   Links {
     bundle_of: List.filled_by(item_count, item => item),
     members: List.filled_by(item_count, item => [item]),
@@ -31,6 +66,10 @@ pub fn Links.relation(self, a: Int, b: Int) -> Relation {
 
 pub fn Links.separate(edit self, a: Int, b: Int) {
   require 0 <= a < @bundle_of.size, 0 <= b < @bundle_of.size, @relation(a, b) == :unknown
+  claim @keeps(old self) and @relation(a, b) == :apart
+  claim every group_of: List<Int> {
+    if (old self).agrees_with(group_of) and group_of[a] != group_of[b] { @agrees_with(group_of) }
+  }
 
   @rivals[@bundle_of[a]].add(@bundle_of[b])
   @rivals[@bundle_of[b]].add(@bundle_of[a])
@@ -39,19 +78,69 @@ pub fn Links.separate(edit self, a: Int, b: Int) {
 // The lighter bundle is the one that's renamed, so that little is moved.
 pub fn Links.join(edit self, a: Int, b: Int) {
   require 0 <= a < @bundle_of.size, 0 <= b < @bundle_of.size, @relation(a, b) == :unknown
+  claim @keeps(old self) and @relation(a, b) == :together
+  claim every group_of: List<Int> {
+    if (old self).agrees_with(group_of) and group_of[a] == group_of[b] { @agrees_with(group_of) }
+  }
 
   (one, other) = (@bundle_of[a], @bundle_of[b])
   (gone, kept) = if @weight(one) < @weight(other) { (one, other) } else { (other, one) }
 
   moved = @members[gone].take()
-  for item in moved { @bundle_of[item] = kept }
+  rename(edit @bundle_of, moved, kept)
   @members[kept].append(moved)
+  hand_over(edit @rivals, gone, kept)
+}
 
-  for rival in replace(edit @rivals[gone], Set<Int>()) {
-    @rivals[rival].swap_remove(gone)
-    @rivals[rival].add(kept)
-    @rivals[kept].add(rival)
+fn rename(edit bundle_of: [Int], items: [Int], name: Int) {
+  claim every item, bundle in bundle_of {
+    bundle == if items.has(item) { name } else { (old bundle_of)[item] }
   }
+
+  for item in items { bundle_of[item] = name }
+}
+
+// Makes the rivals of one bundle the rivals of another instead.
+fn hand_over(edit rivals: [Set<Int>], gone: Int, kept: Int) {
+  proved require 0 <= gone < rivals.size, 0 <= kept < rivals.size, gone != kept
+  proved require not rivals[gone].has(gone), not rivals[gone].has(kept)
+  claim rivals[gone].is_empty()
+  claim every name: Int {
+    rivals[kept].has(name) == ((old rivals)[kept].has(name) or (old rivals)[gone].has(name))
+  }
+
+  claim every bundle in 0..rivals.size {
+    every name: Int {
+      if bundle != gone and bundle != kept {
+        rivals[bundle].has(name)
+          == if (old rivals)[gone].has(bundle) {
+            name == kept or (name != gone and (old rivals)[bundle].has(name))
+          } else {
+            (old rivals)[bundle].has(name)
+          }
+      }
+    }
+  }
+
+  moved = replace(edit rivals[gone], Set<Int>())
+  spec start = rivals
+  for rival in moved {
+    invariant every bundle in 0..rivals.size {
+      every name: Int {
+        rivals[bundle].has(name)
+          == if moved.has(bundle) and not _rest.has(bundle) {
+            name == kept or (name != gone and start[bundle].has(name))
+          } else {
+            start[bundle].has(name)
+          }
+      }
+    }
+
+    rivals[rival].swap_remove(gone)
+    rivals[rival].add(kept)
+  }
+
+  rivals[kept].add_all(moved)
 }
 
 fn Links.weight(self, bundle: Int) -> Int { @members[bundle].size + @rivals[bundle].size }

@@ -1,6 +1,6 @@
 // Marks the placements that hints forced.
 
-import ./hint { Hint, obeys, obeys_all }
+import ./hint { Hint, obeys_all }
 
 pub type Placement =
   // The item could move to another group without breaking a hint, or only one group is allowed.
@@ -20,24 +20,89 @@ pub spec fn is_stuck(item: Int, group_of: [Int], hints: [Hint], max_groups: Int)
 }
 
 pub fn mark(group_of: [Int], hints: [Hint], max_groups: Int) -> List<Placement> {
-  var is_joined = List.filled(group_of.size, false), barred = Set<(Int, Int)>()
-  for hint in hints {
-    match hint {
-      :join(a, b) => if a != b { (is_joined[a], is_joined[b]) = (true, true) }
-      :separate(a, b) => {
-        barred.add((a, group_of[b]))
-        barred.add((b, group_of[a]))
+  proved require obeys_all(group_of, hints)
+  claim result.size == group_of.size
+  claim every item, mark in result {
+    mark.is_forced() == is_stuck(item, group_of, hints, max_groups)
+  }
+
+  var about = List.filled(group_of.size, List<Hint>())
+  for at, hint in hints {
+    invariant about.size == group_of.size
+    invariant every item, own in about {
+      every kept in own { hints.has(kept) and names(kept, item) }
+    }
+
+    invariant every item, own in about {
+      every done in hints[..at] {
+        if names(done, item) { own.has(done) }
       }
+    }
+
+    (a, b) = hint.items()
+    about[a].push(hint)
+    about[b].push(hint)
+  }
+
+  var placements = List<Placement>()
+  for item, own in about {
+    invariant placements.size == item
+    invariant every done, mark in placements {
+      mark.is_forced() == is_stuck(done, group_of, hints, max_groups)
+    }
+
+    proof only_its_own_hints_matter(item, group_of, hints, own, max_groups)
+    placements.push(placement_of(item, group_of, own, max_groups))
+  }
+
+  placements
+}
+
+// Decides from the hints that name the item.
+fn placement_of(item: Int, group_of: [Int], own: [Hint], max_groups: Int) -> Placement {
+  proved require 0 <= item < group_of.size, obeys_all(group_of, own)
+  proved require every hint in own { names(hint, item) }
+  claim result.is_forced() == is_stuck(item, group_of, own, max_groups)
+
+  if max_groups <= 1 { return :free }
+  if own.any(hint => hint is :join(a, b) and a != b) { return :joined }
+
+  // The only joins left are of the item to itself, which bar nothing but its own group.
+  barred = Set.of(own.map(hint => group_of[partner(hint, item)]))
+  for group in 0..max_groups {
+    if group != group_of[item] and not barred.has(group) {
+      prove obeys_all(group_of.with_item_at(item, group), own)
+      return :free
     }
   }
 
-  List.filled_by(group_of.size, item => {
-    if max_groups <= 1 { return Placement.free }
-    if is_joined[item] { return :joined }
-    for group in 0..max_groups {
-      if group != group_of[item] and not barred.has((item, group)) { return :free }
-    }
+  :kept_out
+}
 
-    :kept_out
-  })
+fn partner(hint: Hint, item: Int) -> Int {
+  (a, b) = hint.items()
+  if a == item { b } else { a }
+}
+
+spec fn names(hint: Hint, item: Int) -> Bool { hint.items().0 == item or hint.items().1 == item }
+
+proof fn only_its_own_hints_matter(
+  item: Int,
+  group_of: [Int],
+  hints: [Hint],
+  own: [Hint],
+  max_groups: Int,
+) {
+  require 0 <= item < group_of.size, obeys_all(group_of, hints)
+  require every hint in own { hints.has(hint) }
+  require every hint in hints {
+    if names(hint, item) { own.has(hint) }
+  }
+
+  claim is_stuck(item, group_of, own, max_groups) == is_stuck(item, group_of, hints, max_groups)
+
+  prove every group in 0..max_groups {
+    obeys_all(group_of.with_item_at(item, group), own)
+      == obeys_all(group_of.with_item_at(item, group), hints)
+  }
 }

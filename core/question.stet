@@ -8,7 +8,7 @@ import ./bundles { Bundles }
 import ./distances { Distances }
 import ./doubt
 import ./grouping
-import ./hint { Hint }
+import ./hint { Hint, obeys }
 import ./hints { Hints }
 import ./layout { Layout, Problem }
 import ./search { Budget }
@@ -22,12 +22,27 @@ pub fn Question.answer(self, is_together: Bool) -> Hint {
   if is_together { :join(@item, @other) } else { :separate(@item, @other) }
 }
 
+// Whether an allowed grouping obeys one more hint too.
+pub spec fn is_possible(hint: Hint, hints: Hints, max_groups: Int) -> Bool {
+  any group_of: List<Int> {
+    grouping.is_allowed(group_of, hints, max_groups) and obeys(group_of, hint)
+  }
+}
+
+// Whether the hints and the limit on groups leave both answers possible.
+pub spec fn Question.is_open(self, hints: Hints, max_groups: Int) -> Bool {
+  is_possible(:join(@item, @other), hints, max_groups)
+    and is_possible(:separate(@item, @other), hints, max_groups)
+}
+
 pub fn next(
   distances: Distances,
   hints: Hints,
   max_groups: GroupLimit,
   options: Options,
 ) -> Question? fails NotFound {
+  claim if succeeds and result is some(asked) { asked.is_open(hints, max_groups) }
+
   bundles = Bundles.of(hints)
   problem = Problem.new(distances, bundles, min(max_groups, bundles.count()))
   layout = solve.best_layout(problem, options)
@@ -61,7 +76,7 @@ fn open_pair(
     anchors: List<Int> = if known.anchors.is_empty() {
       [try doubt.stand_in_anchor(problem, layout)]
     } else {
-      known.anchors
+      copy known.anchors
     }
 
     doubtful = doubt.least_certain_first(problem, layout, known, anchors)
