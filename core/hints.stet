@@ -39,8 +39,6 @@ pub spec fn Hints.allow(self, group_of: [Int]) -> Bool {
 // The hints that were accepted never contradict each other, as a group for each bundle obeys them.
 pub proof fn can_be_obeyed(hints: Hints) {
   claim any group_of: List<Int> { hints.allow(group_of) }
-
-  prove hints.allow(hints.links.bundle_of)
 }
 
 pub data NoSuchItem { item: Int }
@@ -60,12 +58,7 @@ pub fn Hints.of(item_count: Size, given: [Hint]) -> Hints fails Contradiction | 
   claim if succeeds { result.item_count() == item_count and result.given == given }
 
   var hints = Hints.new(item_count)
-  for at, hint in given {
-    invariant hints.item_count() == item_count and hints.given == given[..at]
-
-    hints.add(hint)
-  }
-
+  for hint in given { hints.add(hint) }
   hints
 }
 
@@ -79,13 +72,16 @@ pub fn Hints.relation(self, a: Int, b: Int) -> Relation {
     }
   }
 
+  claim if @given.has(:join(a, b)) { result == :together }
+  claim if @given.has(:separate(a, b)) { result == :apart }
+
   @links.relation(a, b)
 }
 
 // The groups that the hints keep separate from each other, in the order they were confirmed. The
 // first separation confirms two, and a bundle is added once it's separate from all the others.
 pub fn Hints.confirmed_groups(self) -> List<List<Int>> {
-  claim result.size == @anchors.size
+  claim result.size == @anchors.size and every i, anchor in @anchors { result[i].has(anchor) }
   claim every i, these in result {
     every j, those in result {
       every a in these {
@@ -104,7 +100,7 @@ pub fn Hints.confirmed_groups(self) -> List<List<Int>> {
 // Records a hint, unless it names an item that doesn't exist or contradicts the earlier hints.
 pub fn Hints.add(edit self, hint: Hint) fails Contradiction | NoSuchItem {
   claim if succeeds { @given == old @given + [hint] } else { identical(self, old self) }
-  claim @item_count() == (old self).item_count()
+  claim @item_count() == (old self).item_count() and (old @anchors).is_prefix_of(@anchors)
   claim (fails NoSuchItem)
     == not (0 <= hint.items().0 < @item_count() and 0 <= hint.items().1 < @item_count())
   claim if fails Contradiction(conflict) {

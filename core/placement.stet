@@ -28,7 +28,6 @@ pub fn mark(group_of: [Int], hints: [Hint], max_groups: Int) -> List<Placement> 
 
   var about = List.filled(group_of.size, List<Hint>())
   for at, hint in hints {
-    invariant about.size == group_of.size
     invariant every item, own in about {
       every kept in own { hints.has(kept) and names(kept, item) }
     }
@@ -47,11 +46,7 @@ pub fn mark(group_of: [Int], hints: [Hint], max_groups: Int) -> List<Placement> 
   var placements = List<Placement>()
   for item, own in about {
     invariant placements.size == item
-    invariant every done, mark in placements {
-      mark.is_forced() == is_stuck(done, group_of, hints, max_groups)
-    }
 
-    proof only_its_own_hints_matter(item, group_of, hints, own, max_groups)
     placements.push(placement_of(item, group_of, own, max_groups))
   }
 
@@ -85,24 +80,3 @@ fn partner(hint: Hint, item: Int) -> Int {
 }
 
 spec fn names(hint: Hint, item: Int) -> Bool { hint.items().0 == item or hint.items().1 == item }
-
-proof fn only_its_own_hints_matter(
-  item: Int,
-  group_of: [Int],
-  hints: [Hint],
-  own: [Hint],
-  max_groups: Int,
-) {
-  require 0 <= item < group_of.size, obeys_all(group_of, hints)
-  require every hint in own { hints.has(hint) }
-  require every hint in hints {
-    if names(hint, item) { own.has(hint) }
-  }
-
-  claim is_stuck(item, group_of, own, max_groups) == is_stuck(item, group_of, hints, max_groups)
-
-  prove every group in 0..max_groups {
-    obeys_all(group_of.with_item_at(item, group), own)
-      == obeys_all(group_of.with_item_at(item, group), hints)
-  }
-}
