@@ -88,13 +88,20 @@ fn open_pair(
         if known.relation(problem.bundles.members[bundle][0], anchor) != :unknown { continue }
         question = closest_pair(problem, bundle, problem.bundles.of_item[anchor])
         is_together = layout.group_of[bundle] == layout.group_of_item(problem, anchor)
-        match suppose(problem, layout, known, question.answer(not is_together), edit budget) {
+        if nudge(problem, layout, bundle, anchor) is some(group_of) { return (question, group_of) }
+
+        outcome: search.Outcome = if budget.steps == 0 {
+          :gave_up
+        } else {
+          suppose(problem, layout, known, question.answer(not is_together), edit budget)
+        }
+
+        match outcome {
           :found(group_of) => return (question, group_of)
           :impossible(_) => {
             known.add(question.answer(is_together)) catch _ { panic("the layout obeys it") }
             known.eliminate(max_groups)
           }
-          :gave_up if budget.steps == 0 => fail NotFound.gave_up
           :gave_up => has_given_up = true
         }
       }
@@ -116,6 +123,21 @@ fn closest_pair(problem: Problem, bundle: Int, confirmed: Int) -> Question {
   }
 
   best
+}
+
+// Most often, the other answer only takes moving the bundle into the anchor's group or out of it.
+// That needs no search, so it still works once the budget is spent. Returns each item's group.
+fn nudge(problem: Problem, layout: Layout, bundle: Int, anchor: Int) -> List<Int>? {
+  (own, target) = (layout.group_of[bundle], layout.group_of_item(problem, anchor))
+  barred = Set.of(problem.bundles.rivals[bundle].map(rival => layout.group_of[rival]))
+  for group in 0..problem.group_count {
+    if barred.has(group) or (group == target) == (own == target) { continue }
+    var moved = copy layout.group_of
+    moved[bundle] = group
+    return grouping.item_groups(problem.bundles, moved)
+  }
+
+  none
 }
 
 // Looks for each item's group, given one more hint about a pair whose relation is unknown. It only

@@ -44,13 +44,25 @@ test "a pair that's settled in a roundabout way isn't asked about" {
 }
 
 test "giving up isn't passed off as having nothing to ask" {
-  // The grouping takes no search, but it takes one to learn whether 3 could be apart from 0.
-  hints = Hints.of(5, diamond)
-  distances = line([0, 100, 200, 66, 100])
-  options = Options { search_limit: 0 }
+  // These have just one grouping, but it takes a search to rule out the others.
+  hints = Hints.of(6, diamond + [Hint.separate(5, 3), Hint.separate(5, 2), Hint.separate(4, 5)])
+  distances = line([0, 100, 200, 1, 201, 101])
+  options = Options { search_limit: each(0, 4) }
   expect hinted.group(distances, hints, 3, options) succeeds
   expect hinted.next_question(distances, hints, 3, options) fails :gave_up
-  expect hinted.next_question(distances, hints, 3) is not none
+  expect hinted.next_question(distances, hints, 3) is none
+}
+
+test "a pair that's too hard to decide doesn't keep an easy one from being asked" {
+  // Item 3 is the least certain, and it takes a search to learn whether it could be apart from 0.
+  places = [0, 100, 200, 66, 100, 0]
+  expect hinted.next_question(line(places[..5]), Hints.of(5, diamond), 3, Options {
+    search_limit: 4,
+  }) == Question { item: 1, other: 4 }
+
+  // With no search at all, it can still ask about an item that's free to move.
+  expect hinted.next_question(line(places), Hints.of(6, diamond), 3, Options { search_limit: 0 })
+    == Question { item: 5, other: 0 }
 }
 
 test "there's nothing to ask about fewer than two items, or one group" {
@@ -76,4 +88,22 @@ test "however a person answers, only open pairs are asked, until none is left" (
   }
 
   expect model.groupings(hints.given, case.max_groups).size == 1
+}
+
+test "the questions teach it far more than as many random pairs do" {
+  var rng = random.new(1), after_questions = 0, after_random = 0
+  for _ in 0..5 {
+    distances = samples.clouds(90, 3, edit rng)
+    var asked = Hints.new(90), at_random = Hints.new(90)
+    for _ in 0..40 {
+      question = hinted.next_question(distances, asked, 3) else panic("90 items take more answers")
+      asked.add(samples.true_hint(question.item, question.other, 3))
+      at_random.add(samples.true_hint(rng.below(90), rng.below(90), 3))
+    }
+
+    after_questions += samples.mistakes(hinted.group(distances, asked, 3).group_of, 3)
+    after_random += samples.mistakes(hinted.group(distances, at_random, 3).group_of, 3)
+  }
+
+  expect 2 * after_questions < after_random
 }
