@@ -26,7 +26,7 @@ pub type NotFound =
 NotFound is Shown {
   fn text(self) -> Text {
     match self {
-      :too_few_groups(items) => "the hints about items {items} need more groups than are allowed"
+      :too_few_groups(items) => "the hints about {items.size} items need more groups than allowed"
       :gave_up => "the search gave up, and a higher search_limit may find an answer"
     }
   }
