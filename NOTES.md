@@ -21,3 +21,22 @@
    still exists.
 6. Confirmed groups really are separate from each other, by my own hints.
 7. A placement is marked as forced exactly when my hints leave that item nowhere else to go.
+
+## Other rules
+- Groups are numbered from 0, in order of their first items. Fewer than the limit are used if that
+  costs no more, as with identical items.
+- The same input and seed give the same result.
+- An item may be joined to itself. Separating it from itself is a contradiction.
+- A hint that adds nothing is still recorded, so it holds if others are taken back. Taking one back
+  removes every copy of it, whichever way around it was given.
+- A refused join is explained by the earliest separation that it conflicts with, and the shortest
+  chain of joins between that pair.
+- The first separation confirms two groups. Another is confirmed once hints separate it from all of
+  them, and only taking back a hint undoes that. So the set depends on the order of the hints.
+- Confirmed groups don't depend on the limit. An item that has only one group left isn't asked about,
+  but isn't listed in that group either.
+- Until a group is confirmed, questions compare items with the largest set of joined items.
+- A pair is passed over if the search can't tell whether it's settled. If that leaves nothing to ask,
+  the call fails with `:gave_up`.
+- `next_question` may spend `search_limit` twice: on the grouping, and on finding an open pair.
+- A table of distances has to be symmetric and have zeros on its diagonal, to one part in a million.

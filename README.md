@@ -1,4 +1,89 @@
 # hinted
 
-A Stet package that groups items by their distances, under a person's hints about which items belong
-together and which don't.
+A Stet package that groups items by their distances, under a person's hints about which belong
+together and which don't. It explains hints that contradict each other, and picks the pair that's
+most worth asking about next.
+
+Add it to your project with `stet add PATH/TO/hinted curate/hinted`. Items are numbered from 0.
+
+```stet
+import curate/hinted { Contradiction, Distances, Hints }
+
+fn main() {
+  years = [1900.0, 1904.0, 1921.0, 1940.0, 1945.0]
+  distances = Distances.by(years.size, (a, b) => (years[a] - years[b]).abs())
+  var hints = Hints.of(years.size, [:join(0, 1), :separate(1, 4)])
+
+  if hinted.next_question(distances, hints, max_groups: 2) is some(question) {
+    Console.print("Does {question.item} go with {question.other}?")  // Does 2 go with 4?
+    hints.add(question.answer(true))
+  }
+
+  grouping = hinted.group(distances, hints, max_groups: 2)
+  Console.print("{grouping.groups()}")  // [[0, 1], [2, 3, 4]]
+  Console.print("{grouping.placements.map(mark => mark.is_forced())}")  // All but item 3 are.
+
+  hints.add(:join(0, 4)) catch Contradiction(conflict) {
+    // can't join 0 and 4, as these hints conflict: join 1 and 0, join 0 and 4, separate 1 and 4
+    Console.print("{conflict}")
+  }
+}
+```
+
+demo/main.stet is a longer session.
+
+| Call | What it does |
+|-|-|
+| `Distances.by(count, measure)`, `Distances.of_rows(rows)` | Takes distances from a function or a square table. They have to be finite and not negative, or it fails with `BadDistances`. |
+| `Hints.new(count)`, `Hints.of(count, list)` | Starts a set of hints. To resume a session, save `hints.given` and pass it to `of`. |
+| `hints.add(hint)` | Records `:join(a, b)` or `:separate(a, b)`. It fails with `NoSuchItem`, or with a `Contradiction`, whose `chain` has the items and whose `hints()` are the links. |
+| `hints.retract(hint)` | Takes back a hint, such as the wrong link of a chain. |
+| `hints.relation(a, b)` | `:together`, `:apart` or `:unknown`, going by the hints alone. |
+| `hints.confirmed_groups()` | The groups that hints keep separate from each other. |
+| `group(distances, hints, max_groups)` | Returns each item's group, and its placement: `:free`, `:joined` to another item, or `:kept_out` of every other group. |
+| `next_question(distances, hints, max_groups)` | Returns a pair to ask about, or none once every pair is settled. |
+
+The last two need distances and hints for the same number of items. They never fail with a
+contradiction, but may fail with `NotFound`:
+- `:too_few_groups(items)`: it's certain that the hints about these items need more groups.
+- `:gave_up`: the search reached its limit, so there may or may not be an answer.
+
+Both take `Options { seed, starts, search_limit }` as a last argument.
+
+## How it decides
+Joined items move as one. From several first guesses, it moves and swaps items for as long as that
+lowers the sum of each item's mean distance to its group, and keeps the best result. That's a local
+optimum, and may not be the best grouping there is. Pass squared distances for k-means' measure.
+
+It asks about the item whose two nearest groups are most nearly tied, leaving out the confirmed
+groups that it's separate from. The other item is the closest one in the likeliest confirmed group.
+
+Memory and time grow with the square of the number of items. With ten groups, a call to `group` or
+`next_question` took about 0.2 s for 2,000 items, and 6 to 18 s for 10,000, whose distances take
+400 MB. The time is roughly in proportion to `starts`, which is 8 by default.
+
+## What's proved
+These cover the calls that return or fail. That no call panics or runs forever is only tested.
+- The accepted hints never contradict each other, and a refused hint changes nothing.
+- Where `relation` says together or apart, every grouping that obeys the hints agrees.
+- Items of one confirmed group are together, and items of different ones are apart, in that sense.
+- A placement is marked as forced exactly when more than one group is allowed, and moving that item
+  alone to any other would break a hint.
+
+## What's checked on every call
+The searches aren't proved. It's proved that their answers pass these checks, which panic otherwise.
+- A grouping has every item, obeys every hint, and has no more groups than allowed.
+- A contradiction's chain is made of the given hints and the refused one. It's proved that no
+  grouping obeys such a chain.
+- For each of a question's two answers, there's a grouping that obeys it, the hints and the limit on
+  groups. So earlier answers don't settle it.
+
+## What's only tested
+Against trying every grouping of a few items:
+- A grouping is found if there is one, and `:too_few_groups` is right.
+- `next_question` returns none only when every pair is settled.
+- `relation` misses nothing that the hints imply, and no group that could be confirmed is left out.
+- `Contradiction.hints()` lists the chain's links, and no move or swap improves a result.
+
+By examples: which question comes first, whether a forced item is `:joined` or `:kept_out`,
+`groups()`, giving up, reading distances, and how good the groupings and questions are.
