@@ -15,12 +15,12 @@ fn main() {
   var hints = Hints.of(years.size, [:join(0, 1), :separate(1, 4)])
 
   if hinted.next_question(distances, hints, max_groups: 2) is some(question) {
-    Console.print("Does {question.item} go with {question.other}?")  // Does 2 go with 4?
+    Console.print("Does {question.item} go with {question.other}?")  // Does 2 go with 1?
     hints.add(question.answer(true))
   }
 
   grouping = hinted.group(distances, hints, max_groups: 2)
-  Console.print("{grouping.groups()}")  // [[0, 1], [2, 3, 4]]
+  Console.print("{grouping.groups()}")  // [[0, 1, 2], [3, 4]]
   Console.print("{grouping.placements.map(mark => mark.is_forced())}")  // All but item 3 are.
 
   hints.add(:join(0, 4)) catch Contradiction(conflict) {
