@@ -17,13 +17,33 @@ pub data Grouping {
 
 // The items of each group.
 pub fn Grouping.groups(self) -> List<List<Int>> {
+  claim lists_items(result, @group_of, @group_of.size)
+
   var groups = List<List<Int>>()
   for item, group in @group_of {
+    invariant lists_items(groups, @group_of, item)
+
     groups.grow_to(group + 1, [])
     groups[group].push(item)
   }
 
   groups
+}
+
+// Whether the first `count` items are each listed once, in order and under their own groups, and
+// the list ends at the last group that's used.
+spec fn lists_items(groups: [List<Int>], group_of: [Int], count: Int) -> Bool {
+  0 <= count <= group_of.size
+    and (every item in 0..count {
+      0 <= group_of[item] < groups.size and groups[group_of[item]].has(item)
+    })
+    and (every group, items in groups {
+      every item in items { 0 <= item < count and group_of[item] == group }
+    })
+    and (every items in groups {
+      every i in 1..items.size { items[i - 1] < items[i] }
+    })
+    and (groups.size == 0 or groups[groups.size - 1].size > 0)
 }
 
 pub fn find(

@@ -14,6 +14,8 @@ Hint is Shown {
 }
 
 pub fn Hint.items(self) -> (Int, Int) {
+  claim self == :join(result.0, result.1) or self == :separate(result.0, result.1)
+
   match self {
     :join(a, b) | :separate(a, b) => (a, b)
   }
@@ -21,6 +23,9 @@ pub fn Hint.items(self) -> (Int, Int) {
 
 // The same hint, with its items the other way around.
 pub fn Hint.mirrored(self) -> Hint {
+  claim result.items() == (@items().1, @items().0)
+  claim (result is :join(_, _)) == (self is :join(_, _))
+
   match self {
     :join(a, b) => :join(b, a)
     :separate(a, b) => :separate(b, a)
@@ -33,6 +38,21 @@ pub data Contradiction { refused: Hint, chain: List<Int> } where chain.size > 0
 
 // The hints that make up the chain, with the one that separates its ends last.
 pub fn Contradiction.hints(self) -> List<Hint> {
+  claim result.size == @chain.size
+  claim every i in 1..@chain.size { result[i - 1] == :join(@chain[i - 1], @chain[i]) }
+  claim result[result.size - 1] == :separate(@chain[0], @chain[@chain.size - 1])
+
+  // Nobody is shown hints that could all be true, or one that they didn't give.
+  claim every group_of: List<Int> { not obeys_all(group_of, result) } by {
+    a_conflict_rules_out(@chain, result, group_of)
+  }
+
+  claim every given: List<Hint> {
+    if is_conflict(@chain, given) {
+      every link in result { is_among(link, given) }
+    }
+  }
+
   last = @chain.size - 1
   List.filled_by(last, i => Hint.join(@chain[i], @chain[i + 1]))
     + [Hint.separate(@chain[0], @chain[last])]
@@ -56,6 +76,11 @@ pub spec fn obeys(group_of: [Int], hint: Hint) -> Bool {
 
 pub spec fn obeys_all(group_of: [Int], hints: [Hint]) -> Bool {
   every hint in hints { obeys(group_of, hint) }
+}
+
+// Whether the list has the hint, either way around.
+pub spec fn is_among(hint: Hint, hints: [Hint]) -> Bool {
+  hints.has(hint) or hints.has(hint.mirrored())
 }
 
 pub spec fn is_conflict(chain: [Int], hints: [Hint]) -> Bool {

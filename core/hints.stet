@@ -1,6 +1,6 @@
 // The hints that a person has given, which never contradict each other.
 
-import ./hint { Contradiction, Hint, is_conflict, obeys_all }
+import ./hint { Contradiction, Hint, is_among, is_conflict, obeys_all }
 import ./explain
 import ./links { Links, Relation }
 
@@ -133,6 +133,9 @@ pub fn Hints.add(edit self, hint: Hint) fails Contradiction | NoSuchItem {
 // wasn't given. This replays all the other hints.
 pub fn Hints.retract(edit self, hint: Hint) -> Bool {
   claim @given == (old @given).filter(other => other != hint and other != hint.mirrored())
+  claim result == is_among(hint, old @given)
+  claim @item_count() == (old self).item_count()
+  claim result or identical(self, old self)
 
   kept = @given.filter(other => other != hint and other != hint.mirrored())
   if kept.size == @given.size { return false }

@@ -19,6 +19,15 @@ pub data Question { item: Int, other: Int }
 
 // The hint to add, given the person's answer.
 pub fn Question.answer(self, is_together: Bool) -> Hint {
+  claim result.items() == (@item, @other)
+
+  // The hint allows just the groupings that agree with the person.
+  claim every group_of: List<Int> {
+    if 0 <= @item < group_of.size and 0 <= @other < group_of.size {
+      obeys(group_of, result) == ((group_of[@item] == group_of[@other]) == is_together)
+    }
+  }
+
   if is_together { :join(@item, @other) } else { :separate(@item, @other) }
 }
 
