@@ -39,3 +39,18 @@ pub fn is_settled(possible: [List<Int>], a: Int, b: Int) -> Bool {
   possible.all(group_of => group_of[a] == group_of[b])
     or possible.all(group_of => group_of[a] != group_of[b])
 }
+
+// The sum of each item's mean distance to its group.
+pub fn cost(rows: [List<F64>], group_of: [Int]) -> F64 {
+  List
+    .filled_by(rows.size, item => mean_distance(rows, [item], items_in(group_of, group_of[item])))
+    .sum()
+}
+
+pub fn items_in(group_of: [Int], group: Int) -> List<Int> {
+  List.filled_by(group_of.size, item => item).filter(item => group_of[item] == group)
+}
+
+pub fn mean_distance(rows: [List<F64>], these: [Int], those: [Int]) -> F64 {
+  these.sum(a => those.sum(b => rows[a][b])) / F64(these.size * those.size)
+}

@@ -8,6 +8,12 @@ pub fn line(places: [Int]) -> Distances {
   Distances.by(places.size, (a, b) => F64((places[a] - places[b]).abs()))
 }
 
+// A table of the distances between points that are scattered over a square, in no clear groups.
+pub fn scattered(item_count: Size, edit rng: random.Rng) -> List<List<F64>> {
+  points = List.filled_by(item_count, _ => (rng.float(), rng.float()))
+  points.map(a => points.map(b => (a.0 - b.0).hypot(a.1 - b.1)))
+}
+
 pub type Place = Int where 0 <= it < 20
 
 // A small case for the model. Its places often tie.
