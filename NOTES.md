@@ -34,8 +34,9 @@
 - The first separation confirms two groups. Another is confirmed once hints separate it from all of
   them, and only taking back a hint undoes that. So the set depends on the order of the hints.
 - Confirmed groups don't depend on the limit. An item that has only one group left isn't asked about,
-  but isn't listed in that group either.
-- Until a group is confirmed, questions compare items with the largest set of joined items.
+  but isn't listed in that group either. Questions are picked as if it were.
+- Until a group is confirmed, questions compare items with the largest set of joined items, or of
+  several, the one whose place is most certain.
 - A pair is passed over if the search can't tell whether it's settled. If that leaves nothing to ask,
   the call fails with `:gave_up`.
 - `next_question` may spend `search_limit` twice: on the grouping, and on finding an open pair.

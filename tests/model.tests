@@ -5,6 +5,8 @@ import hinted { Hint }
 // With so few items, generated hints often run into each other.
 pub const item_count = 6
 
+pub const items: List<Int> = List.filled_by(item_count, item => item)
+
 pub type Item = Int where 0 <= it < item_count
 
 // Two hints in three separate, since a few joins would leave nothing to decide.

@@ -1,0 +1,78 @@
+import hinted { Distances, Hint, Hints, Options, Question }
+import random
+import ./model
+import ./question_model { Session }
+import ./samples { Case, line }
+
+test "until a group is confirmed, items are compared with the largest set of joined items" {
+  // Item 3 is the least certain, and is nearer to the smaller set.
+  hints = Hints.of(7, [:join(0, 1), :join(4, 5), :join(5, 6)])
+  expect hinted.next_question(line([0, 1, 2, 9, 20, 21, 22]), hints, 2)
+    == Question { item: 3, other: 4 }
+}
+
+test "of sets that are equally large, the one whose place is most certain stands in" {
+  expect hinted.next_question(line([0, 1, 2, 9, 20, 21, 23]), Hints.new(7), 2)
+    == Question { item: 3, other: 5 }
+}
+
+test "a group that an item is separate from doesn't make its place less certain" {
+  // Item 6 is halfway between the first two groups, and item 7 leans to the last of the other two.
+  distances = line([0, 1, 100, 101, 200, 201, 50, 155])
+  var hints = Hints.of(8, [:join(0, 1), :join(2, 3), :join(4, 5)])
+  for (a, b) in [(0, 2), (0, 4), (2, 4)] { hints.add(:separate(a, b)) }
+  expect hinted.next_question(distances, hints, 3) == Question { item: 6, other: 1 }
+  hints.add(:separate(6, 2))
+  expect hinted.next_question(distances, hints, 3) == Question { item: 7, other: 4 }
+}
+
+fn expect_best_question(
+  rows: [List<F64>],
+  hints: Hints,
+  max_groups: Int,
+  options: Options,
+) -> Question? {
+  distances = Distances.of_rows(rows)
+  group_of = hinted.group(distances, hints, max_groups, options).group_of
+  session = Session {
+    rows,
+    given: hints.given,
+    max_groups,
+    confirmed: hints.confirmed_groups(),
+    group_of,
+  }
+
+  best = session.best_questions()
+  asked = hinted.next_question(distances, hints, max_groups, options)
+
+  // Any question that's left is then about a group that only the limit sets apart.
+  if best.is_empty() { return asked }
+  expect asked is some(question) and best.has((question.item, question.other))
+  asked
+}
+
+test "the least certain item is asked about, even among ties" (case: Case, seed: Int) {
+  hints = case.hints()
+  if model.groupings(hints.given, case.max_groups).is_empty() { return }
+  rows = case.places.map(a => case.places.map(b => F64((a - b).abs())))
+  _ = expect_best_question(rows, hints, case.max_groups, Options { seed })
+}
+
+test "the least certain item is asked about, at each turn of a session" {
+  var rng = random.new(each(0..300))
+  rows = samples.scattered(model.item_count, edit rng)
+  max_groups = rng.between(2, 4)
+  truth = model.items.map(_ => rng.below(max_groups))
+  var hints = Hints.new(model.item_count)
+  for _ in 0..rng.below(6) {
+    (a, b) = (rng.below(model.item_count), rng.below(model.item_count))
+    hints.add(if truth[a] == truth[b] { :join(a, b) } else { :separate(a, b) })
+  }
+
+  options = Options { seed: rng.below(100), starts: rng.between(1, 3) }
+  while expect_best_question(rows, hints, max_groups, options) is some(question) {
+    hints.add(question.answer(truth[question.item] == truth[question.other]))
+  }
+
+  expect model.groupings(hints.given, max_groups).size == 1
+}
