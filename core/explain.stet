@@ -5,7 +5,7 @@ import ./hint { Hint, is_conflict }
 
 // Returns a shortest chain of joins between two items, which the hints both join and separate.
 pub fn chain(item_count: Size, hints: [Hint], ends: (Int, Int)) -> List<Int> {
-  claim is_conflict(result, hints)
+  claim is_conflict(result, hints) and (result[0], result[result.size - 1]) == ends
 
   var partners = List.filled(item_count, List<Int>())
   for hint in hints {
@@ -23,6 +23,7 @@ pub fn chain(item_count: Size, hints: [Hint], ends: (Int, Int)) -> List<Int> {
 
   found = path else panic("the items of a bundle are linked by joins")
   if not shows_conflict(found, Set.of(hints)) { panic("a chain has a link that no hint gave") }
+  if (found[0], found[found.size - 1]) != ends { panic("a chain has the wrong ends") }
   found
 }
 

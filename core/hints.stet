@@ -103,9 +103,7 @@ pub fn Hints.add(edit self, hint: Hint) fails Contradiction | NoSuchItem {
   claim @item_count() == (old self).item_count() and (old @anchors).is_prefix_of(@anchors)
   claim (fails NoSuchItem)
     == not (0 <= hint.items().0 < @item_count() and 0 <= hint.items().1 < @item_count())
-  claim if fails Contradiction(conflict) {
-    conflict.refused == hint and is_conflict(conflict.chain, @given + [hint])
-  }
+  claim if fails Contradiction(conflict) { @is_explained(hint, conflict) }
 
   (a, b) = hint.items()
   if not 0 <= a < @item_count() { fail NoSuchItem { item: a } }
@@ -127,6 +125,31 @@ pub fn Hints.add(edit self, hint: Hint) fails Contradiction | NoSuchItem {
 
   @given.push(hint)
   for item in candidates { @try_to_confirm(item) }
+}
+
+// Whether the chain is real, and its ends are the items of the right separation. For a refused
+// join, that's the earliest one that stands in its way.
+spec fn Hints.is_explained(self, refused: Hint, conflict: Contradiction) -> Bool {
+  ends = Hint.separate(conflict.chain[0], conflict.chain[conflict.chain.size - 1])
+  conflict.refused == refused
+    and is_conflict(conflict.chain, @given + [refused])
+    and match refused {
+      :separate(_, _) => ends == refused
+      :join(a, b) => @is_earliest_between(ends, a, b)
+    }
+}
+
+spec fn Hints.is_earliest_between(self, separation: Hint, a: Int, b: Int) -> Bool {
+  @stands_between(separation, a, b) and any at, hint in @given {
+    hint == separation and every earlier in @given[..at] { not @stands_between(earlier, a, b) }
+  }
+}
+
+// Whether a hint separates an item that's together with a from one that's together with b.
+spec fn Hints.stands_between(self, hint: Hint, a: Int, b: Int) -> Bool {
+  hint is :separate(c, d)
+    and ((is_recorded(@links, :join(a, c)) and is_recorded(@links, :join(b, d)))
+      or (is_recorded(@links, :join(a, d)) and is_recorded(@links, :join(b, c))))
 }
 
 // Takes back a hint, however often and whichever way around it was given. Returns false if it
@@ -182,19 +205,22 @@ fn Hints.try_to_confirm(edit self, item: Int) {
 }
 
 fn Hints.contradiction(self, refused: Hint) -> Contradiction {
-  claim result.refused == refused and is_conflict(result.chain, @given + [refused])
+  claim @is_explained(refused, result)
 
   (a, b) = refused.items()
   ends = match refused {
     :separate(_, _) => (a, b)
-    :join(_, _) => @separation_between(@bundle_name(a), @bundle_name(b))
+    :join(_, _) => @separation_between(a, b)
   }
 
   Contradiction { refused, chain: explain.chain(@item_count(), @given + [refused], ends) }
 }
 
-// The items of the earliest hint that makes two bundles rivals.
-fn Hints.separation_between(self, one: Int, other: Int) -> (Int, Int) {
+// The items of the earliest hint that makes two items' bundles rivals.
+fn Hints.separation_between(self, item: Int, rival: Int) -> (Int, Int) {
+  claim @is_earliest_between(:separate(result.0, result.1), item, rival)
+
+  (one, other) = (@bundle_name(item), @bundle_name(rival))
   for hint in @given {
     :separate(a, b) = hint else continue
     bundles = (@bundle_name(a), @bundle_name(b))

@@ -1,4 +1,5 @@
 import hinted { Contradiction, Hint, Hints, NoSuchItem, Relation }
+import random
 import ./model { Draw }
 
 test "joins and separations carry along a chain" {
@@ -83,4 +84,37 @@ test "a hint is refused just when no grouping could obey it" (draws: List<Draw>)
       expect hints.relation(a, b) == expected
     }
   }
+}
+
+test "of two separations that a join conflicts with, the earlier one explains it" {
+  var hints = Hints.of(3, [:separate(2, 0), :separate(1, 2), :join(0, 1)])
+  expect hints.add(:join(1, 2)) fails Contradiction { refused: :join(1, 2), chain: [2, 1, 0] }
+}
+
+fn expect_best_explanations(offered: [Hint]) {
+  var hints = Hints.new(model.item_count)
+  for hint in offered {
+    all = hints.given + [hint]
+    hints.add(hint) catch Contradiction(conflict) {
+      broken =
+        all.filter(other => other is :separate(a, b) and model.joins_between(all, a, b) is not none)
+      links = conflict.hints()
+      expect links[links.size - 1] == broken[0] and was_given(hint, links)
+      expect broken[0] is :separate(a, b) and model.joins_between(all, a, b) == links.size - 1
+    }
+  }
+}
+
+test "a refusal shows the earliest separation that would break, by the fewest joins" (
+  draws: List<Draw>,
+) {
+  expect_best_explanations(draws.map(draw => draw.hint()))
+}
+
+test "a refusal shows the fewest joins where there are many ways around" {
+  var rng = random.new(each(0..100))
+  expect_best_explanations(List.filled_by(20, _ => {
+    (a, b) = (rng.below(model.item_count), rng.below(model.item_count))
+    if rng.chance(0.7) { Hint.join(a, b) } else { Hint.separate(a, b) }
+  }))
 }

@@ -56,3 +56,14 @@ pub fn items_in(group_of: [Int], group: Int) -> List<Int> {
 pub fn mean_distance(rows: [List<F64>], these: [Int], those: [Int]) -> F64 {
   these.sum(a => those.sum(b => rows[a][b])) / F64(these.size * those.size)
 }
+
+// The fewest joins that lead from one item to another, or none if none do.
+pub fn joins_between(hints: [Hint], first: Int, last: Int) -> Int? {
+  var reached: List<Int> = [first]
+  for steps in 0..item_count {
+    if reached.has(last) { return steps }
+    reached = items.filter(a => reached.any(b => hints.has(:join(a, b)) or hints.has(:join(b, a))))
+  }
+
+  none
+}
