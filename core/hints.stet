@@ -1,6 +1,7 @@
 // The hints that a person has given, which never contradict each other.
 
 import ./hint { Contradiction, Hint, is_among, is_conflict, obeys_all }
+import ./confirmed
 import ./explain
 import ./links { Links, Relation }
 
@@ -18,16 +19,12 @@ pub type Hints {
       @links.agrees_with(group_of)
     }
   }
-  claim every anchor in @anchors { 0 <= anchor < @links.bundle_of.size }
-  claim every i in 0..@anchors.size {
-    every j in 0..i { @links.relation(@anchors[i], @anchors[j]) == :apart }
-  }
+  claim confirmed.are_right(@anchors, @links)
 
 spec fn is_recorded(links: Links, hint: Hint) -> Bool {
-  count = links.bundle_of.size
   match hint {
-    :join(a, b) => 0 <= a < count and 0 <= b < count and links.relation(a, b) == :together
-    :separate(a, b) => 0 <= a < count and 0 <= b < count and links.relation(a, b) == :apart
+    :join(a, b) => links.are_together(a, b)
+    :separate(a, b) => links.are_apart(a, b)
   }
 }
 
@@ -39,6 +36,17 @@ pub spec fn Hints.allow(self, group_of: [Int]) -> Bool {
 // The hints that were accepted never contradict each other, as a group for each bundle obeys them.
 pub proof fn can_be_obeyed(hints: Hints) {
   claim any group_of: List<Int> { hints.allow(group_of) }
+}
+
+// `relation` misses nothing: where it says unknown, the hints allow a grouping either way.
+pub proof fn unknown_is_open(hints: Hints, a: Int, b: Int) {
+  require 0 <= a < hints.item_count(), 0 <= b < hints.item_count(), hints.relation(a, b) == :unknown
+  claim any group_of: List<Int> { hints.allow(group_of) and group_of[a] != group_of[b] }
+  claim any group_of: List<Int> { hints.allow(group_of) and group_of[a] == group_of[b] }
+
+  apart = hints.links.bundle_of
+  together = apart.map(name => if name == apart[a] { apart[b] } else { name })
+  prove hints.allow(apart) and hints.allow(together)
 }
 
 pub data NoSuchItem { item: Int }
@@ -94,7 +102,23 @@ pub fn Hints.confirmed_groups(self) -> List<List<Int>> {
     }
   }
 
-  @anchors.map(anchor => @links.members[@bundle_name(anchor)].sorted())
+  // No item is left out that's separate from all of them.
+  claim if result.is_empty() {
+    every hint in @given { hint is :join(_, _) }
+  }
+
+  claim result.is_empty() or every item in 0..@item_count() {
+    any group in result {
+      every other in group { @relation(item, other) != :apart }
+    }
+  }
+
+  groups = @anchors.map(anchor => @links.members[@bundle_name(anchor)].sorted())
+  prove every i, items in groups {
+    every item in items { @links.are_together(item, @anchors[i]) }
+  }
+
+  groups
 }
 
 // Records a hint, unless it names an item that doesn't exist or contradicts the earlier hints.
@@ -114,17 +138,19 @@ pub fn Hints.add(edit self, hint: Hint) fails Contradiction | NoSuchItem {
     (:join(_, _), :apart) | (:separate(_, _), :together) => fail @contradiction(hint)
     (:join(_, _), :together) | (:separate(_, _), :apart) => {}
     (:join(_, _), :unknown) => {
-      candidates = @candidates_after_join(a, b)
+      candidates = confirmed.candidates_after_join(@anchors, @links, a, b)
       @links.join(a, b)
+      prove confirmed.are_enough(candidates, @anchors, @links)
     }
     (:separate(_, _), :unknown) => {
       candidates = [a, b]
       @links.separate(a, b)
+      prove confirmed.are_enough(candidates, @anchors, @links)
     }
   }
 
   @given.push(hint)
-  for item in candidates { @try_to_confirm(item) }
+  confirmed.extend(edit @anchors, @links, candidates)
 }
 
 // Whether the chain is real, and its ends are the items of the right separation. For a refused
@@ -148,8 +174,8 @@ spec fn Hints.is_earliest_between(self, separation: Hint, a: Int, b: Int) -> Boo
 // Whether a hint separates an item that's together with a from one that's together with b.
 spec fn Hints.stands_between(self, hint: Hint, a: Int, b: Int) -> Bool {
   hint is :separate(c, d)
-    and ((is_recorded(@links, :join(a, c)) and is_recorded(@links, :join(b, d)))
-      or (is_recorded(@links, :join(a, d)) and is_recorded(@links, :join(b, c))))
+    and ((@links.are_together(a, c) and @links.are_together(b, d))
+      or (@links.are_together(a, d) and @links.are_together(b, c)))
 }
 
 // Takes back a hint, however often and whichever way around it was given. Returns false if it
@@ -173,7 +199,10 @@ internal fn Hints.eliminate(edit self, max_groups: Int) {
 
   var waiting = List.filled_by(@item_count(), item => item)
   while waiting.pop() is some(item) {
-    if @rival_names(item).size < max_groups - 1 or @is_confirmed(item) { continue }
+    if @rival_names(item).size < max_groups - 1 or confirmed.has(@anchors, @links, item) {
+      continue
+    }
+
     [anchor] = @anchors.filter(other => @relation(item, other) == :unknown) else continue
     waiting.extend(@rival_names(item).keys())
     @add(:join(item, anchor)) catch _ { panic("a hint about an unknown pair is accepted") }
@@ -184,24 +213,6 @@ internal fn Hints.bundle_name(self, item: Int) -> Int { @links.bundle_of[item] }
 
 internal fn Hints.rival_names(self, item: Int) -> read Set<Int> {
   @links.rivals[@bundle_name(item)]
-}
-
-// An item of each bundle that may become separate from every confirmed group when a joins b.
-fn Hints.candidates_after_join(self, a: Int, b: Int) -> List<Int> {
-  if @anchors.is_empty() { return [] }
-  if @is_confirmed(a) { return @rival_names(b).keys() }
-  if @is_confirmed(b) { return @rival_names(a).keys() }
-  [a]
-}
-
-fn Hints.is_confirmed(self, item: Int) -> Bool {
-  @anchors.any(anchor => @bundle_name(anchor) == @bundle_name(item))
-}
-
-fn Hints.try_to_confirm(edit self, item: Int) {
-  require 0 <= item < @item_count()
-
-  if @anchors.all(anchor => @relation(item, anchor) == :apart) { @anchors.push(item) }
 }
 
 fn Hints.contradiction(self, refused: Hint) -> Contradiction {

@@ -15,14 +15,17 @@ pub type Links {
 }
   claim @members.size == @bundle_of.size and @rivals.size == @bundle_of.size
   claim every item, bundle in @bundle_of {
-    0 <= bundle < @members.size and @members[bundle].has(item)
+    0 <= bundle < @members.size and @members[bundle].has(item) and @bundle_of[bundle] == bundle
   }
   claim every bundle, items in @members {
     every item in items { 0 <= item < @bundle_of.size and @bundle_of[item] == bundle }
   }
   claim every bundle, others in @rivals {
     every rival in others {
-      0 <= rival < @rivals.size and rival != bundle and @rivals[rival].has(bundle)
+      0 <= rival < @rivals.size
+        and rival != bundle
+        and @rivals[rival].has(bundle)
+        and @bundle_of[rival] == rival
     }
   }
 
@@ -42,6 +45,29 @@ pub spec fn Links.keeps(self, earlier: Links) -> Bool {
       earlier.relation(a, b) == :unknown or @relation(a, b) == earlier.relation(a, b)
     }
   }
+}
+
+pub spec fn Links.are_together(self, a: Int, b: Int) -> Bool {
+  0 <= a < @bundle_of.size and 0 <= b < @bundle_of.size and @relation(a, b) == :together
+}
+
+pub spec fn Links.are_apart(self, a: Int, b: Int) -> Bool {
+  0 <= a < @bundle_of.size and 0 <= b < @bundle_of.size and @relation(a, b) == :apart
+}
+
+// Whether the bundles of a and b have become one, and no items have come apart except by that.
+pub spec fn Links.only_joins(self, earlier: Links, a: Int, b: Int) -> Bool {
+  (every c in 0..@bundle_of.size {
+    @are_together(c, a) == (earlier.are_together(c, a) or earlier.are_together(c, b))
+  })
+    and every c in 0..@bundle_of.size {
+      every d in 0..@bundle_of.size {
+        if @are_apart(c, d) and not earlier.are_apart(c, d) {
+          (@are_together(c, a) and (earlier.are_apart(a, d) or earlier.are_apart(b, d)))
+            or (@are_together(d, a) and (earlier.are_apart(c, a) or earlier.are_apart(c, b)))
+        }
+      }
+    }
 }
 
 pub fn Links.new(item_count: Size) -> Links {
@@ -67,6 +93,14 @@ pub fn Links.relation(self, a: Int, b: Int) -> Relation {
 pub fn Links.separate(edit self, a: Int, b: Int) {
   require 0 <= a < @bundle_of.size, 0 <= b < @bundle_of.size, @relation(a, b) == :unknown
   claim @keeps(old self) and @relation(a, b) == :apart
+  claim every c in 0..@bundle_of.size {
+    every d in 0..@bundle_of.size {
+      if @are_apart(c, d) and not (old self).are_apart(c, d) {
+        @are_together(c, a) or @are_together(c, b)
+      }
+    }
+  }
+
   claim every group_of: List<Int> {
     if (old self).agrees_with(group_of) and group_of[a] != group_of[b] { @agrees_with(group_of) }
   }
@@ -78,7 +112,7 @@ pub fn Links.separate(edit self, a: Int, b: Int) {
 // The lighter bundle is the one that's renamed, so that little is moved.
 pub fn Links.join(edit self, a: Int, b: Int) {
   require 0 <= a < @bundle_of.size, 0 <= b < @bundle_of.size, @relation(a, b) == :unknown
-  claim @keeps(old self) and @relation(a, b) == :together
+  claim @keeps(old self) and @only_joins(old self, a, b)
   claim every group_of: List<Int> {
     if (old self).agrees_with(group_of) and group_of[a] == group_of[b] { @agrees_with(group_of) }
   }
@@ -90,6 +124,15 @@ pub fn Links.join(edit self, a: Int, b: Int) {
   rename(edit @bundle_of, moved, kept)
   @members[kept].append(moved)
   hand_over(edit @rivals, gone, kept)
+  prove every item, bundle in old @bundle_of {
+    @bundle_of[item] == if bundle == gone { kept } else { bundle }
+  }
+
+  prove every item, bundle in old @bundle_of {
+    if bundle != gone and bundle != kept {
+      @are_apart(item, a) == ((old self).are_apart(item, a) or (old self).are_apart(item, b))
+    }
+  }
 }
 
 fn rename(edit bundle_of: [Int], items: [Int], name: Int) {
