@@ -2,6 +2,7 @@
 // which can take exponential time, so the search has a budget.
 
 import random
+import ./board { Board, can_finish, fits, unplaced }
 import ./repair { Repair }
 
 pub type Outcome =
@@ -10,8 +11,6 @@ pub type Outcome =
   // The rivalries among these bundles alone need more groups.
   | impossible(List<Int>)
   | gave_up
-
-const unplaced = -1
 
 // Several searches can share one budget. A step mends one clash, or goes back from one dead end.
 pub data Budget { steps: Int, rng: random.Rng }
@@ -136,98 +135,64 @@ data Choice { bundle: Int, untried: List<Int> }
 
 // Tries every placement, taking next the bundle that's barred from the most groups (DSATUR).
 fn backtrack(rivals: [List<Int>], group_count: Size, preferred: [Int], edit steps: Int) -> Outcome {
-  var board = Board.new(rivals.size, group_count), trail = List<Choice>()
+  spec is_possible = any group_of: List<Int> { fits(group_of, rivals, group_count) }
+
+  claim if result is :impossible(_) { not is_possible }
+
+  var board = Board.new(rivals, group_count), trail = List<Choice>()
   while board.most_barred(rivals) is some(bundle) {
-    var choice = Choice { bundle, untried: board.groups_to_try(bundle, preferred[bundle]) }
+    invariant board.is_right(rivals, group_count)
+    invariant every made in trail { 0 <= made.bundle < rivals.size }
+    invariant if is_possible {
+      can_finish(board.group_of, rivals, group_count)
+        or can_recover(board.group_of, trail, rivals, group_count)
+    }
+
+    var choice = Choice {
+      bundle,
+      untried: board.groups_to_try(bundle, preferred[bundle], proof_only(rivals)),
+    }
+
     while choice.untried.is_empty() {
+      invariant board.is_right(rivals, group_count)
+      invariant every made in trail { 0 <= made.bundle < rivals.size }
+      invariant 0 <= choice.bundle < rivals.size and board.group_of[choice.bundle] == unplaced
+      invariant if is_possible {
+        has_way_out(board.group_of, choice, rivals, group_count)
+          or can_recover(board.group_of, trail, rivals, group_count)
+      }
+
       choice = trail.pop() else return :impossible(List.filled_by(rivals.size, at => at))
       if steps == 0 { return :gave_up }
       steps -= 1
-      board.lift(choice.bundle, rivals[choice.bundle])
+      board.lift(choice.bundle, rivals)
     }
 
     group = choice.untried.remove(choice.untried.size - 1)
-    board.put(choice.bundle, group, rivals[choice.bundle])
+    board.put(choice.bundle, group, rivals)
     trail.push(choice)
   }
 
   :found(board.group_of)
 }
 
-// A placement that's partly made.
-type Board {
-  group_of: List<Int>,
-  group_sizes: List<Int>,
-  // For each bundle, how many of its rivals are in each group, and how many groups have any.
-  rivals_in: List<List<Int>>,
-  barred: List<Int>,
-  // The unplaced bundles, by how many groups they're barred from.
-  waiting: List<Set<Int>>,
-}
-
-fn Board.new(bundle_count: Size, group_count: Size) -> Board {
-  var waiting = List.filled(group_count + 1, Set<Int>())
-  for bundle in 0..bundle_count { waiting[0].add(bundle) }
-  Board {
-    group_of: List.filled(bundle_count, unplaced),
-    group_sizes: List.filled(group_count, 0),
-    rivals_in: List.filled(bundle_count, List.filled(group_count, 0)),
-    barred: List.filled(bundle_count, 0),
-    waiting,
+// Whether one of the choice's untried groups leads to a placement that fits.
+spec fn has_way_out(partial: [Int], choice: Choice, rivals: [List<Int>], group_count: Int) -> Bool {
+  0 <= choice.bundle < partial.size and any group in choice.untried {
+    can_finish(partial.with_item_at(choice.bundle, group), rivals, group_count)
   }
 }
 
-fn Board.most_barred(self, rivals: [List<Int>]) -> Int? {
-  barred = try @waiting.find_last_where(bundles => not bundles.is_empty())
-  var best = @waiting[barred].key_at(0)
-
-  // Bundles that have no choice can be taken in any order.
-  if barred >= @group_sizes.size - 1 { return best }
-  for bundle in @waiting[barred] {
-    if rivals[bundle].size > rivals[best].size { best = bundle }
-  }
-
-  best
-}
-
-// Empty groups are interchangeable, so only one of them is worth trying.
-fn Board.groups_to_try(self, bundle: Int, preferred: Int) -> List<Int> {
-  var groups = List<Int>(), has_empty = @group_sizes[preferred] == 0
-  for group, size in @group_sizes {
-    if group == preferred or @rivals_in[bundle][group] > 0 or (size == 0 and has_empty) { continue }
-    if size == 0 { has_empty = true }
-    groups.push(group)
-  }
-
-  if @rivals_in[bundle][preferred] == 0 { groups.push(preferred) }
-  groups
-}
-
-fn Board.put(edit self, bundle: Int, group: Int, rivals: [Int]) {
-  @waiting[@barred[bundle]].swap_remove(bundle)
-  @group_of[bundle] = group
-  @group_sizes[group] += 1
-  for rival in rivals {
-    @rivals_in[rival][group] += 1
-    if @rivals_in[rival][group] == 1 { @set_barred(rival, @barred[rival] + 1) }
-  }
-}
-
-fn Board.lift(edit self, bundle: Int, rivals: [Int]) {
-  group = replace(edit @group_of[bundle], unplaced)
-  @group_sizes[group] -= 1
-  @waiting[@barred[bundle]].add(bundle)
-  for rival in rivals {
-    @rivals_in[rival][group] -= 1
-    if @rivals_in[rival][group] == 0 { @set_barred(rival, @barred[rival] - 1) }
-  }
-}
-
-fn Board.set_barred(edit self, bundle: Int, count: Int) {
-  if @group_of[bundle] == unplaced {
-    @waiting[@barred[bundle]].swap_remove(bundle)
-    @waiting[count].add(bundle)
-  }
-
-  @barred[bundle] = count
+// Whether going back along the trail comes to a choice that has a way out.
+spec fn can_recover(
+  partial: [Int],
+  trail: [Choice],
+  rivals: [List<Int>],
+  group_count: Int,
+) -> Bool {
+  last = trail.last() else return false
+  if not 0 <= last.bundle < partial.size { return false }
+  before = partial.with_item_at(last.bundle, unplaced)
+  has_way_out(before, last, rivals, group_count)
+    or can_recover(before, trail[..trail.size - 1], rivals, group_count)
 }
