@@ -2,13 +2,55 @@
 // items.
 
 import ./hints { Hints }
+import ./tangles { are_mutual }
 
 pub data Bundles { of_item: List<Int>, members: List<List<Int>>, rivals: List<List<Int>> }
 
+// Whether the bundles are the sets of items that the hints put together, and rivals just if they're
+// apart.
+pub spec fn Bundles.are_of(self, hints: Hints) -> Bool {
+  @of_item.size == hints.item_count()
+    and @fuse_items(hints)
+    and @rivals.size == @members.size
+    and every bundle, others in @rivals {
+      (every rival in others { 0 <= rival < @members.size }) and every other in 0..@members.size {
+        others.has(other) == (hints.relation(@members[bundle][0], @members[other][0]) == :apart)
+      }
+    }
+}
+
+// Whether the items so far share a bundle just if the hints put them together.
+spec fn Bundles.fuse_items(self, hints: Hints) -> Bool {
+  @of_item.size <= hints.item_count()
+    and (every item, bundle in @of_item {
+      0 <= bundle < @members.size and @members[bundle].has(item)
+    })
+    and (every bundle, items in @members {
+      items.size > 0
+        and every item in items { 0 <= item < @of_item.size and @of_item[item] == bundle }
+    })
+    and every a, one in @of_item {
+      every b, other in @of_item {
+        (one == other) == (hints.bundle_name(a) == hints.bundle_name(b))
+      }
+    }
+}
+
 pub fn Bundles.of(hints: Hints) -> Bundles {
+  claim result.are_of(hints) and are_mutual(result.rivals)
+
   var bundles = Bundles { of_item: [], members: [], rivals: [] }
   var number_of: List<Int?> = List.filled(hints.item_count(), none)
   for item in 0..hints.item_count() {
+    invariant bundles.of_item.size == item and bundles.fuse_items(hints)
+    invariant every done, bundle in bundles.of_item { number_of[hints.bundle_name(done)] == bundle }
+    invariant every named, entry in number_of {
+      if entry is some(bundle) {
+        0 <= bundle < bundles.members.size
+          and hints.bundle_name(bundles.members[bundle][0]) == named
+      }
+    }
+
     name = hints.bundle_name(item)
     number = number_of[name] else bundles.members.size
     if number == bundles.members.size {
@@ -25,7 +67,14 @@ pub fn Bundles.of(hints: Hints) -> Bundles {
     hints.rival_names(items[0]).map(name => bundles.of_item[name])
   })
 
+  prove bundles.are_of(hints)
+  proof rivalry_is_mutual(bundles, hints)
   bundles
+}
+
+proof fn rivalry_is_mutual(bundles: Bundles, hints: Hints) {
+  require bundles.are_of(hints)
+  claim are_mutual(bundles.rivals)
 }
 
 pub fn Bundles.count(self) -> Size { @members.size }

@@ -4,6 +4,7 @@
 import random
 import ./board { Board, can_finish, fits, unplaced }
 import ./repair { Repair }
+import ./tangles { are_mutual }
 
 pub type Outcome =
   // Each bundle's group.
@@ -17,6 +18,29 @@ pub data Budget { steps: Int, rng: random.Rng }
 
 pub fn Budget.new(steps: Size, seed: Int) -> Budget { Budget { steps, rng: random.new(seed) } }
 
+// Whether these bundles are each in one of the groups, and no two rivals among them share one.
+pub spec fn fits_among(
+  bundles: [Int],
+  group_of: [Int],
+  rivals: [List<Int>],
+  group_count: Int,
+) -> Bool {
+  group_of.size == rivals.size
+    and (every bundle in bundles {
+      0 <= bundle < rivals.size and 0 <= group_of[bundle] < group_count
+    })
+    and every one in bundles {
+      every other in bundles {
+        if rivals[one].has(other) { group_of[one] != group_of[other] }
+      }
+    }
+}
+
+pub spec fn need_more_groups(bundles: [Int], rivals: [List<Int>], group_count: Int) -> Bool {
+  (every bundle in bundles { 0 <= bundle < rivals.size })
+    and every group_of: List<Int> { not fits_among(bundles, group_of, rivals, group_count) }
+}
+
 // A bundle gets its preferred group where that's easy.
 pub fn place(
   rivals: [List<Int>],
@@ -25,13 +49,27 @@ pub fn place(
   edit budget: Budget,
 ) -> Outcome {
   require preferred.size == rivals.size
+  proved require are_mutual(rivals)
+  claim if result is :impossible(bundles) { need_more_groups(bundles, rivals, group_count) }
 
   easy = easy_bundles(rivals, group_count)
   var group_of = List.filled(rivals.size, unplaced)
-  for tangle in tangles(rivals, easy) {
+  for tangle in tangles.find(rivals, easy) {
     match untangle(tangle.rivals, group_count, tangle.bundles.map(b => preferred[b]), edit budget) {
       :found(groups) => for at, bundle in tangle.bundles { group_of[bundle] = groups[at] }
-      :impossible(_) => return :impossible(tangle.bundles)
+      :impossible(_) => {
+        prove every way: List<Int> { not fits_among(tangle.bundles, way, rivals, group_count) } by {
+          if fits_among(tangle.bundles, way, rivals, group_count) {
+            prove fits(
+              tangle.bundles.map(bundle => way.get(bundle) else 0),
+              tangle.rivals,
+              group_count,
+            )
+          }
+        }
+
+        return :impossible(tangle.bundles)
+      }
       :gave_up => return :gave_up
     }
   }
@@ -72,35 +110,8 @@ fn free_group(rivals: [Int], group_of: [Int], preferred: Int) -> Int {
   group
 }
 
-// Bundles that aren't easy, and are linked by rivalries. Its rivals are positions in `bundles`.
-data Tangle { bundles: List<Int>, rivals: List<List<Int>> }
-
-// Each tangle is searched by itself, so that a dead end in one never undoes another. The smallest
-// come first, as they're the quickest to rule out.
-fn tangles(rivals: [List<Int>], easy: [Int]) -> List<Tangle> {
-  var is_easy = List.filled(rivals.size, false), position = List.filled(rivals.size, unplaced)
-  for bundle in easy { is_easy[bundle] = true }
-
-  var found = List<Tangle>()
-  for first in 0..rivals.size {
-    if is_easy[first] or position[first] != unplaced { continue }
-    var tangle = Tangle { bundles: [first], rivals: [] }
-    position[first] = 0
-    while tangle.rivals.size < tangle.bundles.size {
-      others = rivals[tangle.bundles[tangle.rivals.size]].filter(rival => not is_easy[rival])
-      for rival in others {
-        if position[rival] != unplaced { continue }
-        position[rival] = tangle.bundles.size
-        tangle.bundles.push(rival)
-      }
-
-      tangle.rivals.push(others.map(rival => position[rival]))
-    }
-
-    found.push(tangle)
-  }
-
-  found.sorted_by(tangle => tangle.bundles.size)
+spec fn can_fit(rivals: [List<Int>], group_count: Int) -> Bool {
+  any group_of: List<Int> { fits(group_of, rivals, group_count) }
 }
 
 // Mending stays close to the preferred groups, and only backtracking can rule a tangle out. There's
@@ -111,6 +122,8 @@ fn untangle(
   preferred: [Int],
   edit budget: Budget,
 ) -> Outcome {
+  claim if result is :impossible(_) { not can_fit(rivals, group_count) }
+
   var repair = Repair.new(rivals, group_count, preferred), turn = 4 * rivals.size
   loop {
     for _ in 0..min(turn, budget.steps / 2) {
@@ -135,15 +148,13 @@ data Choice { bundle: Int, untried: List<Int> }
 
 // Tries every placement, taking next the bundle that's barred from the most groups (DSATUR).
 fn backtrack(rivals: [List<Int>], group_count: Size, preferred: [Int], edit steps: Int) -> Outcome {
-  spec is_possible = any group_of: List<Int> { fits(group_of, rivals, group_count) }
-
-  claim if result is :impossible(_) { not is_possible }
+  claim if result is :impossible(_) { not can_fit(rivals, group_count) }
 
   var board = Board.new(rivals, group_count), trail = List<Choice>()
   while board.most_barred(rivals) is some(bundle) {
     invariant board.is_right(rivals, group_count)
     invariant every made in trail { 0 <= made.bundle < rivals.size }
-    invariant if is_possible {
+    invariant if can_fit(rivals, group_count) {
       can_finish(board.group_of, rivals, group_count)
         or can_recover(board.group_of, trail, rivals, group_count)
     }
@@ -157,7 +168,7 @@ fn backtrack(rivals: [List<Int>], group_count: Size, preferred: [Int], edit step
       invariant board.is_right(rivals, group_count)
       invariant every made in trail { 0 <= made.bundle < rivals.size }
       invariant 0 <= choice.bundle < rivals.size and board.group_of[choice.bundle] == unplaced
-      invariant if is_possible {
+      invariant if can_fit(rivals, group_count) {
         has_way_out(board.group_of, choice, rivals, group_count)
           or can_recover(board.group_of, trail, rivals, group_count)
       }

@@ -4,6 +4,7 @@ import random
 import ./layout { Layout, Problem }
 import ./search
 import ./seeding
+import ./tangles { are_mutual }
 
 pub type GroupLimit = Int where it >= 1
 
@@ -33,6 +34,8 @@ NotFound is Shown {
 }
 
 pub fn best_layout(problem: Problem, options: Options) -> Layout fails NotFound {
+  proved require are_mutual(problem.bundles.rivals)
+
   var rng = random.new(options.seed), best: Layout? = none
   var budget = search.Budget.new(options.search_limit, options.seed)
   for _ in 0..options.starts {
