@@ -4,6 +4,7 @@
 pub module
 
 import ./core/distances
+import ./core/group_limit
 import ./core/grouping
 import ./core/hint
 import ./core/hints
@@ -37,6 +38,9 @@ pub fn group(
   require distances.item_count == hints.item_count()
   claim if succeeds { grouping.is_allowed(result.group_of, hints, max_groups) }
   claim if succeeds { grouping.is_marked(result, hints, max_groups) }
+  claim if fails NotFound(:too_few_groups(items)) {
+    group_limit.is_too_low(max_groups, items, hints) and not grouping.exists(hints, max_groups)
+  }
 
   grouping.find(distances, hints, max_groups, options)
 }
@@ -52,6 +56,9 @@ pub fn next_question(
 ) -> Question? fails NotFound {
   require distances.item_count == hints.item_count()
   claim if succeeds and result is some(asked) { asked.is_open(hints, max_groups) }
+  claim if fails NotFound(:too_few_groups(items)) {
+    group_limit.is_too_low(max_groups, items, hints) and not grouping.exists(hints, max_groups)
+  }
 
   question.next(distances, hints, max_groups, options)
 }

@@ -78,3 +78,19 @@ proof fn rivalry_is_mutual(bundles: Bundles, hints: Hints) {
 }
 
 pub fn Bundles.count(self) -> Size { @members.size }
+
+pub fn Bundles.items_of(self, chosen: [Int]) -> List<Int> {
+  claim @have_members(chosen, result)
+
+  chosen.flat_map(bundle => @members[bundle]).sorted()
+}
+
+// Whether these are just the items of the chosen bundles.
+pub spec fn Bundles.have_members(self, chosen: [Int], items: [Int]) -> Bool {
+  (every bundle in chosen {
+    0 <= bundle < @members.size and every item in @members[bundle] { items.has(item) }
+  })
+    and every item in items {
+      any bundle in chosen { @members[bundle].has(item) }
+    }
+}

@@ -2,6 +2,7 @@
 
 import ./bundles { Bundles }
 import ./distances { Distances }
+import ./group_limit
 import ./hint { Hint }
 import ./hints { Hints }
 import ./layout { Problem }
@@ -56,6 +57,10 @@ pub fn find(
     is_allowed(result.group_of, hints, max_groups) and is_marked(result, hints, max_groups)
   }
 
+  claim if fails NotFound(:too_few_groups(items)) {
+    group_limit.is_too_low(max_groups, items, hints)
+  }
+
   bundles = Bundles.of(hints)
   problem = Problem.new(distances, bundles, min(max_groups, bundles.count()))
   layout = solve.best_layout(problem, options)
@@ -77,6 +82,10 @@ pub fn item_groups(bundles: Bundles, bundle_groups: [Int]) -> List<Int> {
 // Every item is in one of the allowed groups, and every hint is obeyed.
 pub spec fn is_allowed(group_of: [Int], hints: Hints, max_groups: Int) -> Bool {
   hints.allow(group_of) and every group in group_of { 0 <= group < max_groups }
+}
+
+pub spec fn exists(hints: Hints, max_groups: Int) -> Bool {
+  any group_of: List<Int> { is_allowed(group_of, hints, max_groups) }
 }
 
 // An item is marked as forced just if the hints leave it nowhere else to go.

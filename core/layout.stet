@@ -5,6 +5,7 @@
 
 import ./bundles { Bundles }
 import ./distances { Distances }
+import ./hints { Hints }
 
 // What stays the same from one layout to the next.
 pub type Problem {
@@ -18,6 +19,10 @@ pub type Problem {
 pub fn Problem.new(distances: Distances, bundles: Bundles, group_count: Size) -> Problem {
   inner = bundles.members.map(items => sum_within(distances, items))
   Problem { distances, bundles, group_count, inner }
+}
+
+pub spec fn Problem.is_for(self, hints: Hints, max_groups: Int) -> Bool {
+  @bundles.are_of(hints) and @group_count == min(max_groups, @bundles.count())
 }
 
 fn sum_within(distances: Distances, items: [Int]) -> F64 {

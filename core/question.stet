@@ -7,6 +7,7 @@
 import ./bundles { Bundles }
 import ./distances { Distances }
 import ./doubt
+import ./group_limit
 import ./grouping
 import ./hint { Hint, obeys }
 import ./hints { Hints }
@@ -51,6 +52,9 @@ pub fn next(
   options: Options,
 ) -> Question? fails NotFound {
   claim if succeeds and result is some(asked) { asked.is_open(hints, max_groups) }
+  claim if fails NotFound(:too_few_groups(items)) {
+    group_limit.is_too_low(max_groups, items, hints)
+  }
 
   bundles = Bundles.of(hints)
   problem = Problem.new(distances, bundles, min(max_groups, bundles.count()))
@@ -76,6 +80,8 @@ fn open_pair(
   max_groups: GroupLimit,
   options: Options,
 ) -> (Question, List<Int>)? fails NotFound {
+  claim never fails NotFound(:too_few_groups(_))
+
   // These are the hints, and what has been found to follow from them.
   var known = copy hints, budget = Budget.new(options.search_limit, options.seed)
 

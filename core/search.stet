@@ -51,6 +51,7 @@ pub fn place(
   require preferred.size == rivals.size
   proved require are_mutual(rivals)
   claim if result is :impossible(bundles) { need_more_groups(bundles, rivals, group_count) }
+  claim if result is :gave_up { budget.steps == 0 }
 
   easy = easy_bundles(rivals, group_count)
   var group_of = List.filled(rivals.size, unplaced)
@@ -123,6 +124,7 @@ fn untangle(
   edit budget: Budget,
 ) -> Outcome {
   claim if result is :impossible(_) { not can_fit(rivals, group_count) }
+  claim if result is :gave_up { budget.steps == 0 }
 
   var repair = Repair.new(rivals, group_count, preferred), turn = 4 * rivals.size
   loop {

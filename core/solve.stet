@@ -1,6 +1,8 @@
 // Finds a good layout that keeps rivals apart, or says why it found none.
 
 import random
+import ./group_limit
+import ./hints { Hints }
 import ./layout { Layout, Problem }
 import ./search
 import ./seeding
@@ -35,6 +37,13 @@ NotFound is Shown {
 
 pub fn best_layout(problem: Problem, options: Options) -> Layout fails NotFound {
   proved require are_mutual(problem.bundles.rivals)
+  claim if fails NotFound(:too_few_groups(items)) {
+    every hints: Hints {
+      every max_groups: Int {
+        if problem.is_for(hints, max_groups) { group_limit.is_too_low(max_groups, items, hints) }
+      }
+    }
+  }
 
   var rng = random.new(options.seed), best: Layout? = none
   var budget = search.Budget.new(options.search_limit, options.seed)
@@ -47,8 +56,18 @@ pub fn best_layout(problem: Problem, options: Options) -> Layout fails NotFound 
         best = improved
       }
       :impossible(bundles) => {
-        items = bundles.flat_map(bundle => problem.bundles.members[bundle])
-        fail NotFound.too_few_groups(items.sorted())
+        items = problem.bundles.items_of(bundles)
+        prove every hints: Hints {
+          every max_groups: Int {
+            if problem.is_for(hints, max_groups) {
+              group_limit.is_too_low(max_groups, items, hints)
+            }
+          }
+        } by {
+          group_limit.blame_the_items(items, bundles, problem.bundles, hints, max_groups)
+        }
+
+        fail NotFound.too_few_groups(items)
       }
       // Another guess may need no budget.
       :gave_up => {}

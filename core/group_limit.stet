@@ -1,0 +1,73 @@
+// What it means for hints to need more groups than are allowed, and why what the search learns
+// about bundles holds for the items too. Nothing here runs.
+
+import ./bundles { Bundles }
+import ./hint { obeys }
+import ./hints { Hints }
+import ./search { fits_among }
+
+// Whether no way to put these items in the allowed groups obeys the hints that are about them
+// alone.
+pub spec fn is_too_low(max_groups: Int, items: [Int], hints: Hints) -> Bool {
+  (every item in items { 0 <= item < hints.item_count() })
+    and every group_of: List<Int> { not suits(group_of, items, hints, max_groups) }
+}
+
+spec fn suits(group_of: [Int], items: [Int], hints: Hints, max_groups: Int) -> Bool {
+  group_of.size == hints.item_count()
+    and (every item in items {
+      0 <= item < group_of.size and 0 <= group_of[item] < max_groups
+    })
+    and every hint in hints.given {
+      if items.has(hint.items().0) and items.has(hint.items().1) { obeys(group_of, hint) }
+    }
+}
+
+pub proof fn blame_the_items(
+  items: List<Int>,
+  blamed: List<Int>,
+  bundles: Bundles,
+  hints: Hints,
+  max_groups: Int,
+) {
+  require bundles.are_of(hints), bundles.have_members(blamed, items)
+  require search.need_more_groups(blamed, bundles.rivals, min(max_groups, bundles.count()))
+  claim is_too_low(max_groups, items, hints)
+
+  prove every item, bundle in bundles.of_item { items.has(item) == blamed.has(bundle) }
+
+  // A group for each bundle would have been enough, so the search had all the allowed groups.
+  prove fits_among(blamed, range_list(0, bundles.count()), bundles.rivals, bundles.count())
+  prove max_groups < bundles.count()
+  prove every group_of: List<Int> { not suits(group_of, items, hints, max_groups) } by {
+    if suits(group_of, items, hints, max_groups) {
+      // With each other bundle in a group of its own, below 0, all the hints would be obeyed.
+      whole = filled_in(group_of, items, bundles.of_item)
+      prove every hint in hints.given { obeys(bundles.of_item, hint) }
+      prove hints.allow(whole)
+      prove fits_among(blamed, of_bundles(whole, bundles, hints), bundles.rivals, max_groups)
+    }
+  }
+}
+
+spec fn filled_in(group_of: [Int], items: [Int], bundle_of: [Int]) -> [Int] {
+  require group_of.size == bundle_of.size
+  claim result.size == group_of.size and every item, group in result {
+    group == if items.has(item) { group_of[item] } else { -1 - bundle_of[item] }
+  }
+
+  range_list(0, group_of.size).map(item => if items.has(item) {
+    group_of.get(item) else 0
+  } else {
+    -1 - (bundle_of.get(item) else 0)
+  })
+}
+
+// Each bundle's group, in a grouping of the items that obeys the hints.
+spec fn of_bundles(group_of: [Int], bundles: Bundles, hints: Hints) -> [Int] {
+  require bundles.are_of(hints), hints.allow(group_of)
+  claim result.size == bundles.count()
+    and every bundle, group in result { group == group_of[bundles.members[bundle][0]] }
+
+  bundles.members.map(items => group_of.get(items.first() else 0) else 0)
+}
