@@ -7,7 +7,7 @@ import ./core/distances
 import ./core/group_limit
 import ./core/grouping
 import ./core/hint
-import ./core/hints
+import ./core/hints { is_allowed }
 import ./core/links
 import ./core/placement
 import ./core/question
@@ -36,7 +36,7 @@ pub fn group(
   options: Options = Options {},
 ) -> Grouping fails NotFound {
   require distances.item_count == hints.item_count()
-  claim if succeeds { grouping.is_allowed(result.group_of, hints, max_groups) }
+  claim if succeeds { is_allowed(result.group_of, hints, max_groups) }
   claim if succeeds { grouping.is_marked(result, hints, max_groups) }
   claim if fails NotFound(:too_few_groups(items)) {
     group_limit.is_too_low(max_groups, items, hints) and not grouping.exists(hints, max_groups)
@@ -56,6 +56,10 @@ pub fn next_question(
 ) -> Question? fails NotFound {
   require distances.item_count == hints.item_count()
   claim if succeeds and result is some(asked) { asked.is_open(hints, max_groups) }
+  claim if succeeds and result is none {
+    grouping.exists(hints, max_groups) and question.are_all_settled(hints, max_groups)
+  }
+
   claim if fails NotFound(:too_few_groups(items)) {
     group_limit.is_too_low(max_groups, items, hints) and not grouping.exists(hints, max_groups)
   }

@@ -11,6 +11,10 @@ pub fn least_certain_first(
   known: Hints,
   anchors: [Int],
 ) -> List<Int> {
+  claim if result.is_empty() {
+    every items in problem.bundles.members { items.is_empty() or known.settle(items[0], anchors) }
+  }
+
   var ranked = List<(F64, Int)>()
   for bundle, items in problem.bundles.members {
     if anchors.all(anchor => known.relation(items[0], anchor) != :unknown) { continue }
@@ -52,6 +56,8 @@ pub fn likeliest_first(problem: Problem, layout: Layout, bundle: Int, anchors: [
 // Until a group is confirmed, items are compared with the largest bundle, or of several, the one
 // whose place is the most certain.
 pub fn stand_in_anchor(problem: Problem, layout: Layout) -> Int? {
+  claim (result is none) == (problem.bundles.count() == 0)
+
   bundle = try List.filled_by(problem.bundles.count(), at => at).min_by(at => {
     (-problem.bundles.members[at].size, doubt(problem, layout, at, Set<Int>()))
   })

@@ -2,8 +2,8 @@
 // about bundles holds for the items too. Nothing here runs.
 
 import ./bundles { Bundles }
-import ./hint { obeys }
-import ./hints { Hints }
+import ./hint { Hint, obeys }
+import ./hints { Hints, is_allowed }
 import ./search { fits_among }
 
 // Whether no way to put these items in the allowed groups obeys the hints that are about them
@@ -70,4 +70,54 @@ spec fn of_bundles(group_of: [Int], bundles: Bundles, hints: Hints) -> [Int] {
     and every bundle, group in result { group == group_of[bundles.members[bundle][0]] }
 
   bundles.members.map(items => group_of.get(items.first() else 0) else 0)
+}
+
+// Where the search finds no room for the bundles, there's no grouping of the items.
+pub proof fn rule_out(outcome: search.Outcome, bundles: Bundles, hints: Hints, group_count: Int) {
+  require bundles.are_of(hints)
+  require if outcome is :impossible(blamed) {
+    search.need_more_groups(blamed, bundles.rivals, group_count)
+  }
+
+  claim every group_of: List<Int> {
+    if is_allowed(group_of, hints, group_count) { outcome is not :impossible(_) }
+  } by {
+    prove if outcome is :impossible(blamed) {
+      fits_among(blamed, of_bundles(group_of, bundles, hints), bundles.rivals, group_count)
+    }
+  }
+}
+
+// The searches use no more groups than there are bundles, and that loses no answer.
+pub proof fn needs_no_spare_groups(hint: Hint, bundles: Bundles, hints: Hints, max_groups: Int) {
+  require bundles.are_of(hints)
+  require every group_of: List<Int> {
+    if is_allowed(group_of, hints, min(max_groups, bundles.count())) { not obeys(group_of, hint) }
+  }
+
+  claim every group_of: List<Int> {
+    if is_allowed(group_of, hints, max_groups) { not obeys(group_of, hint) }
+  } by {
+    if bundles.count() < max_groups {
+      used = of_bundles(group_of, bundles, hints)
+      prove every item, group in group_of { used[bundles.of_item[item]] == group } by {
+        prove hints.relation(item, bundles.members[bundles.of_item[item]][0]) == :together
+      }
+
+      packed = renumbered(group_of, used)
+      prove is_allowed(packed, hints, bundles.count())
+      prove obeys(packed, hint) == obeys(group_of, hint)
+    }
+  }
+}
+
+// The same grouping, with each group numbered by its first place in a list.
+spec fn renumbered(group_of: [Int], used: [Int]) -> [Int] {
+  require every group in group_of { used.has(group) }
+  claim result.size == group_of.size and every item, group in result {
+    0 <= group < used.size
+      and every other, its in result { (group == its) == (group_of[item] == group_of[other]) }
+  }
+
+  group_of.map(group => used.find(group) else 0)
 }

@@ -4,7 +4,7 @@ import ./bundles { Bundles }
 import ./distances { Distances }
 import ./group_limit
 import ./hint { Hint }
-import ./hints { Hints }
+import ./hints { Hints, is_allowed }
 import ./layout { Problem }
 import ./placement { Placement }
 import ./solve { GroupLimit, NotFound, Options }
@@ -77,11 +77,6 @@ pub fn item_groups(bundles: Bundles, bundle_groups: [Int]) -> List<Int> {
   }
 
   group_of
-}
-
-// Every item is in one of the allowed groups, and every hint is obeyed.
-pub spec fn is_allowed(group_of: [Int], hints: Hints, max_groups: Int) -> Bool {
-  hints.allow(group_of) and every group in group_of { 0 <= group < max_groups }
 }
 
 pub spec fn exists(hints: Hints, max_groups: Int) -> Bool {

@@ -1,6 +1,6 @@
 // The hints that a person has given, which never contradict each other.
 
-import ./hint { Contradiction, Hint, is_among, is_conflict, obeys_all }
+import ./hint { Contradiction, Hint, is_among, is_conflict, obeys, obeys_all }
 import ./confirmed
 import ./explain
 import ./links { Links, Relation }
@@ -33,6 +33,18 @@ pub spec fn Hints.allow(self, group_of: [Int]) -> Bool {
   group_of.size == @item_count() and obeys_all(group_of, @given)
 }
 
+// Every item is in one of the allowed groups, and every hint is obeyed.
+pub spec fn is_allowed(group_of: [Int], hints: Hints, max_groups: Int) -> Bool {
+  hints.allow(group_of) and every group in group_of { 0 <= group < max_groups }
+}
+
+// Whether these hints rule out no grouping that the others allow, within a limit on groups.
+pub spec fn Hints.follow_from(self, others: Hints, max_groups: Int) -> Bool {
+  @item_count() == others.item_count() and every group_of: List<Int> {
+    if is_allowed(group_of, others, max_groups) { @allow(group_of) }
+  }
+}
+
 // The hints that were accepted never contradict each other, as a group for each bundle obeys them.
 pub proof fn can_be_obeyed(hints: Hints) {
   claim any group_of: List<Int> { hints.allow(group_of) }
@@ -47,6 +59,24 @@ pub proof fn unknown_is_open(hints: Hints, a: Int, b: Int) {
   apart = hints.links.bundle_of
   together = apart.map(name => if name == apart[a] { apart[b] } else { name })
   prove hints.allow(apart) and hints.allow(together)
+}
+
+// Whether the item is known to be together with or apart from each of the others.
+pub spec fn Hints.settle(self, item: Int, others: [Int]) -> Bool {
+  every other in others {
+    @links.are_together(item, other) or @links.are_apart(item, other)
+  }
+}
+
+// No item is apart from all the anchors, so one that they all settle is together with one. Until
+// there are anchors, nothing is apart, and any item will do.
+pub proof fn placed_items_are_known(hints: Hints, anchors: [Int], a: Int, b: Int) {
+  require anchors.size > 0, hints.anchors.is_empty() or anchors == hints.anchors
+  require hints.settle(a, anchors), hints.settle(b, anchors)
+  claim hints.relation(a, b) != :unknown
+
+  prove any anchor in anchors { hints.links.are_together(a, anchor) }
+  prove any anchor in anchors { hints.links.are_together(b, anchor) }
 }
 
 pub data NoSuchItem { item: Int }
@@ -195,18 +225,46 @@ pub fn Hints.retract(edit self, hint: Hint) -> Bool {
 // Once all the groups that there can be are confirmed, an item that's separate from all but one of
 // them belongs to that one. This adds those joins, and any that they lead to in the same way.
 internal fn Hints.eliminate(edit self, max_groups: Int) {
+  claim @follow_from(old self, max_groups)
+
   if @anchors.size != max_groups { return }
 
   var waiting = List.filled_by(@item_count(), item => item)
   while waiting.pop() is some(item) {
+    invariant @anchors.size >= max_groups and @follow_from(old self, max_groups)
+
     if @rival_names(item).size < max_groups - 1 or confirmed.has(@anchors, @links, item) {
       continue
     }
 
     [anchor] = @anchors.filter(other => @relation(item, other) == :unknown) else continue
+    prove every group_of: List<Int> {
+      if is_allowed(group_of, self, max_groups) { obeys(group_of, :join(item, anchor)) }
+    } by {
+      has_an_anchor(self, group_of, max_groups, item)
+    }
+
     waiting.extend(@rival_names(item).keys())
     @add(:join(item, anchor)) catch _ { panic("a hint about an unknown pair is accepted") }
   }
+}
+
+// With as many anchors as groups, each item's group has one.
+proof fn has_an_anchor(hints: Hints, group_of: List<Int>, max_groups: Int, item: Int) {
+  require is_allowed(group_of, hints, max_groups),
+    hints.anchors.size >= max_groups,
+    0 <= item < group_of.size
+  claim any anchor in hints.anchors {
+    group_of[anchor] == group_of[item] and not hints.links.are_apart(item, anchor)
+  }
+
+  groups = hints.anchors.map(anchor => group_of.get(anchor) else 0)
+  prove groups.all_distinct(group => group)
+  if not groups.has(group_of[item]) {
+    pigeonhole_in_range(groups + [group_of[item]], group => group, 0, max_groups)
+  }
+
+  prove any anchor in hints.anchors { group_of[anchor] == group_of[item] }
 }
 
 internal fn Hints.bundle_name(self, item: Int) -> Int { @links.bundle_of[item] }

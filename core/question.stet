@@ -10,7 +10,7 @@ import ./doubt
 import ./group_limit
 import ./grouping
 import ./hint { Hint, obeys }
-import ./hints { Hints }
+import ./hints { Hints, is_allowed, placed_items_are_known }
 import ./layout { Layout, Problem }
 import ./search { Budget }
 import ./solve { GroupLimit, NotFound, Options }
@@ -35,7 +35,7 @@ pub fn Question.answer(self, is_together: Bool) -> Hint {
 // Whether an allowed grouping obeys one more hint too.
 pub spec fn is_possible(hint: Hint, hints: Hints, max_groups: Int) -> Bool {
   any group_of: List<Int> {
-    grouping.is_allowed(group_of, hints, max_groups) and obeys(group_of, hint)
+    is_allowed(group_of, hints, max_groups) and obeys(group_of, hint)
   }
 }
 
@@ -45,6 +45,11 @@ pub spec fn Question.is_open(self, hints: Hints, max_groups: Int) -> Bool {
     and is_possible(:separate(@item, @other), hints, max_groups)
 }
 
+// Whether all the allowed groupings agree about every pair.
+pub spec fn are_all_settled(hints: Hints, max_groups: Int) -> Bool {
+  every question: Question { not question.is_open(hints, max_groups) }
+}
+
 pub fn next(
   distances: Distances,
   hints: Hints,
@@ -52,6 +57,10 @@ pub fn next(
   options: Options,
 ) -> Question? fails NotFound {
   claim if succeeds and result is some(asked) { asked.is_open(hints, max_groups) }
+  claim if succeeds and result is none {
+    grouping.exists(hints, max_groups) and are_all_settled(hints, max_groups)
+  }
+
   claim if fails NotFound(:too_few_groups(items)) {
     group_limit.is_too_low(max_groups, items, hints)
   }
@@ -59,10 +68,10 @@ pub fn next(
   bundles = Bundles.of(hints)
   problem = Problem.new(distances, bundles, min(max_groups, bundles.count()))
   layout = solve.best_layout(problem, options)
+  one = grouping.checked(grouping.item_groups(bundles, layout.group_of), hints, max_groups)
   if max_groups == 1 { return none }
 
   (question, other_way) = try open_pair(problem, layout, hints, max_groups, options)
-  one = grouping.checked(grouping.item_groups(bundles, layout.group_of), hints, max_groups)
   another = grouping.checked(other_way, hints, max_groups)
   Question { item, other } = question
   if (one[item] == one[other]) == (another[item] == another[other]) {
@@ -80,6 +89,8 @@ fn open_pair(
   max_groups: GroupLimit,
   options: Options,
 ) -> (Question, List<Int>)? fails NotFound {
+  proved require problem.is_for(hints, max_groups)
+  claim if succeeds and result is none { are_all_settled(hints, max_groups) }
   claim never fails NotFound(:too_few_groups(_))
 
   // These are the hints, and what has been found to follow from them.
@@ -87,6 +98,8 @@ fn open_pair(
 
   // What's learned in one pass may confirm more groups, and so raise new questions.
   loop {
+    invariant known.follow_from(hints, max_groups)
+
     known.eliminate(max_groups)
     anchors: List<Int> = if known.anchors.is_empty() {
       [try doubt.stand_in_anchor(problem, layout)]
@@ -95,11 +108,18 @@ fn open_pair(
     }
 
     doubtful = doubt.least_certain_first(problem, layout, known, anchors)
-    if doubtful.is_empty() { return none }
+    if doubtful.is_empty() {
+      proof nothing_is_open(hints, known, max_groups, problem.bundles, anchors)
+      return none
+    }
 
     var has_given_up = false
     for bundle in doubtful {
+      invariant known.follow_from(hints, max_groups)
+
       for anchor in doubt.likeliest_first(problem, layout, bundle, anchors) {
+        invariant known.follow_from(hints, max_groups)
+
         if known.relation(problem.bundles.members[bundle][0], anchor) != :unknown { continue }
         question = closest_pair(problem, bundle, problem.bundles.of_item[anchor])
         is_together = layout.group_of[bundle] == layout.group_of_item(problem, anchor)
@@ -114,6 +134,12 @@ fn open_pair(
         match outcome {
           :found(group_of) => return (question, group_of)
           :impossible(_) => {
+            proof group_limit.needs_no_spare_groups(
+              question.answer(not is_together),
+              problem.bundles,
+              hints,
+              max_groups,
+            )
             known.add(question.answer(is_together)) catch _ { panic("the layout obeys it") }
             known.eliminate(max_groups)
           }
@@ -123,6 +149,30 @@ fn open_pair(
     }
 
     if has_given_up { fail NotFound.gave_up }
+  }
+}
+
+// Once no bundle is in doubt about any anchor, no pair of items is in doubt either.
+proof fn nothing_is_open(
+  hints: Hints,
+  known: Hints,
+  max_groups: Int,
+  bundles: Bundles,
+  anchors: List<Int>,
+) {
+  require bundles.are_of(hints), known.follow_from(hints, max_groups)
+  require anchors.size > 0, known.anchors.is_empty() or anchors == known.anchors
+  require every items in bundles.members { known.settle(items[0], anchors) }
+  claim are_all_settled(hints, max_groups)
+
+  prove every question: Question { not question.is_open(hints, max_groups) } by {
+    if question.is_open(hints, max_groups) {
+      a = bundles.members[bundles.of_item[question.item]][0]
+      b = bundles.members[bundles.of_item[question.other]][0]
+      prove hints.relation(question.item, a) == :together
+        and hints.relation(question.other, b) == :together
+      placed_items_are_known(known, anchors, a, b)
+    }
   }
 }
 
@@ -164,6 +214,8 @@ fn suppose(
   hint: Hint,
   edit budget: Budget,
 ) -> search.Outcome {
+  claim if result is :impossible(_) { not is_possible(hint, known, problem.group_count) }
+
   var supposed = copy known
   supposed.add(hint) catch _ { panic("a hint about an unknown pair is accepted") }
   bundles = Bundles.of(supposed)
@@ -173,5 +225,6 @@ fn suppose(
   budget.steps -= held_back
   outcome = search.place(bundles.rivals, problem.group_count, preferred, edit budget)
   budget.steps += held_back
+  proof group_limit.rule_out(outcome, bundles, supposed, problem.group_count)
   if outcome is :found(groups) { :found(grouping.item_groups(bundles, groups)) } else { outcome }
 }
