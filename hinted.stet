@@ -38,6 +38,7 @@ pub fn group(
   require distances.item_count == hints.item_count()
   claim if succeeds { is_allowed(result.group_of, hints, max_groups) }
   claim if succeeds { grouping.is_marked(result, hints, max_groups) }
+  claim if succeeds { grouping.is_numbered_in_order(result.group_of) }
   claim if fails NotFound(:too_few_groups(items)) {
     group_limit.is_too_low(max_groups, items, hints) and not grouping.exists(hints, max_groups)
   }

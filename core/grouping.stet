@@ -57,6 +57,8 @@ pub fn find(
     is_allowed(result.group_of, hints, max_groups) and is_marked(result, hints, max_groups)
   }
 
+  claim if succeeds { is_numbered_in_order(result.group_of) }
+
   claim if fails NotFound(:too_few_groups(items)) {
     group_limit.is_too_low(max_groups, items, hints)
   }
@@ -70,13 +72,26 @@ pub fn find(
 
 // Turns each bundle's group into each item's, and numbers the groups by their first items.
 pub fn item_groups(bundles: Bundles, bundle_groups: [Int]) -> List<Int> {
+  claim is_numbered_in_order(result)
+
   var numbers = Map<Int, Int>(), group_of = List<Int>()
   for bundle in bundles.of_item {
+    invariant is_numbered_in_order(group_of)
+    invariant every _, number in numbers { 0 <= number < numbers.size }
+    invariant every number in 0..numbers.size { group_of.has(number) }
+
     next = numbers.size
     group_of.push(numbers.get_or_insert(bundle_groups[bundle], next))
   }
 
   group_of
+}
+
+// The groups are numbered from 0 in order of their first items, so no number is skipped.
+pub spec fn is_numbered_in_order(group_of: [Int]) -> Bool {
+  every item, group in group_of {
+    group == 0 or (group > 0 and any earlier in 0..item { group_of[earlier] == group - 1 })
+  }
 }
 
 pub spec fn exists(hints: Hints, max_groups: Int) -> Bool {
@@ -87,10 +102,11 @@ pub spec fn exists(hints: Hints, max_groups: Int) -> Bool {
 pub spec fn is_marked(grouping: Grouping, hints: Hints, max_groups: Int) -> Bool {
   grouping.placements.size == grouping.group_of.size and every item, mark in grouping.placements {
     mark.is_forced() == placement.is_stuck(item, grouping.group_of, hints.given, max_groups)
+      and mark.describes(item, grouping.group_of, hints.given, max_groups)
   }
 }
 
-// The searches aren't proved, so what they find is held to the hints as they were given.
+// What the searches find isn't proved to be right, so it's held to the hints as they were given.
 pub fn checked(take group_of: List<Int>, hints: Hints, max_groups: Int) -> List<Int> {
   claim result == old group_of and is_allowed(result, hints, max_groups)
 

@@ -85,6 +85,11 @@ NoSuchItem is Shown {
   fn text(self) -> Text { "there's no item {@item}" }
 }
 
+// Whether the hint names this item, and it really doesn't exist.
+spec fn NoSuchItem.is_in(self, hint: Hint, item_count: Int) -> Bool {
+  (@item == hint.items().0 or @item == hint.items().1) and not 0 <= @item < item_count
+}
+
 pub fn Hints.new(item_count: Size) -> Hints {
   claim result.item_count() == item_count and result.given.is_empty()
 
@@ -94,6 +99,13 @@ pub fn Hints.new(item_count: Size) -> Hints {
 // Adds the hints in order, and fails at the first that's refused.
 pub fn Hints.of(item_count: Size, given: [Hint]) -> Hints fails Contradiction | NoSuchItem {
   claim if succeeds { result.item_count() == item_count and result.given == given }
+  claim if fails Contradiction(conflict) {
+    given.has(conflict.refused) and is_conflict(conflict.chain, given)
+  }
+
+  claim if fails NoSuchItem(missing) {
+    any hint in given { missing.is_in(hint, item_count) }
+  }
 
   var hints = Hints.new(item_count)
   for hint in given { hints.add(hint) }
@@ -157,6 +169,7 @@ pub fn Hints.add(edit self, hint: Hint) fails Contradiction | NoSuchItem {
   claim @item_count() == (old self).item_count() and (old @anchors).is_prefix_of(@anchors)
   claim (fails NoSuchItem)
     == not (0 <= hint.items().0 < @item_count() and 0 <= hint.items().1 < @item_count())
+  claim if fails NoSuchItem(missing) { missing.is_in(hint, @item_count()) }
   claim if fails Contradiction(conflict) { @is_explained(hint, conflict) }
 
   (a, b) = hint.items()

@@ -19,12 +19,29 @@ pub spec fn is_stuck(item: Int, group_of: [Int], hints: [Hint], max_groups: Int)
   }
 }
 
+// An item is marked as forced just if it's stuck, and as joined just if a join is a reason for
+// that.
+pub spec fn Placement.describes(
+  self,
+  item: Int,
+  group_of: [Int],
+  hints: [Hint],
+  max_groups: Int,
+) -> Bool {
+  has_partner = any hint in hints { hint is :join(a, b) and a != b and (a == item or b == item) }
+  if not is_stuck(item, group_of, hints, max_groups) {
+    self == :free
+  } else if has_partner {
+    self == :joined
+  } else {
+    self == :kept_out
+  }
+}
+
 pub fn mark(group_of: [Int], hints: [Hint], max_groups: Int) -> List<Placement> {
   proved require obeys_all(group_of, hints)
   claim result.size == group_of.size
-  claim every item, mark in result {
-    mark.is_forced() == is_stuck(item, group_of, hints, max_groups)
-  }
+  claim every item, mark in result { mark.describes(item, group_of, hints, max_groups) }
 
   var about = List.filled(group_of.size, List<Hint>())
   for at, hint in hints {
@@ -57,7 +74,7 @@ pub fn mark(group_of: [Int], hints: [Hint], max_groups: Int) -> List<Placement> 
 fn placement_of(item: Int, group_of: [Int], own: [Hint], max_groups: Int) -> Placement {
   proved require 0 <= item < group_of.size, obeys_all(group_of, own)
   proved require every hint in own { names(hint, item) }
-  claim result.is_forced() == is_stuck(item, group_of, own, max_groups)
+  claim result.describes(item, group_of, own, max_groups)
 
   if max_groups <= 1 { return :free }
   if own.any(hint => hint is :join(a, b) and a != b) { return :joined }
