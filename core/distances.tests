@@ -38,3 +38,12 @@ test "a table that doesn't look like distances is refused" {
 test "a table that's only off by rounding is accepted" {
   expect Distances.of_rows([[-2e-16, 0.1 + 0.2], [0.3, 2e-16]]).item_count == 2
 }
+
+test "a table may be off by one part in a million, and no more" {
+  expect Distances.of_rows([[0.0009, 1000.0], [1000.0009, 0.0]]) succeeds
+  expect Distances.of_rows([[0.0, 1000.0], [1000.0011, 0.0]]) fails :not_symmetric(0, 1)
+  expect Distances.of_rows([
+    [0.0, 1000.0],
+    [1000.0, each(0.0011, -0.0011)],
+  ]) fails :not_zero_to_itself(1)
+}

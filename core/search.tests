@@ -33,7 +33,15 @@ test "the search agrees with trying everything" (seed: u32) {
   }
 
   preferred = List.filled_by(count, _ => rng.below(group_count))
-  match place(rivals_of(count, pairs), group_count, preferred, edit budget) {
+
+  // Mending usually finds an answer first, so backtracking is also tried by itself.
+  outcome = if each(true, false) {
+    place(rivals_of(count, pairs), group_count, preferred, edit budget)
+  } else {
+    backtrack(rivals_of(count, pairs), group_count, preferred, edit budget.steps)
+  }
+
+  match outcome {
     :found(group_of) => {
       expect group_of.size == count and group_of.all(group => 0 <= group < group_count)
       expect pairs.all(((a, b)) => group_of[a] != group_of[b])
@@ -79,4 +87,32 @@ test "a tangle that's too large to try in full is mended from a rough guess" {
   rough = List.filled_by(400, bundle => if rng.chance(0.7) { bundle % 5 } else { rng.below(5) })
   outcome = place(rivals_of(400, pairs.keys()), 5, rough, edit budget)
   expect outcome is :found(group_of) and pairs.all(((a, b)) => group_of[a] != group_of[b])
+}
+
+// Mycielski's graph of 23 bundles, which needs five groups although no three are mutual rivals.
+fn hard_to_rule_out() -> List<(Int, Int)> {
+  var pairs = ring(5)
+  for count in [5, 11] {
+    pairs = pairs.flat_map(((a, b)) => [(a, b), (a + count, b), (a, b + count)])
+      + List.filled_by(count, at => (at + count, 2 * count))
+  }
+
+  pairs
+}
+
+test "a tangle that takes many turns is still ruled out" {
+  var budget = Budget.new(100_000, 0)
+  rivals = rivals_of(23, hard_to_rule_out())
+  expect place(rivals, 4, List.filled(23, 0), edit budget) is :impossible(_)
+  expect place(rivals, 5, List.filled(23, 0), edit budget) is :found(_)
+}
+
+test "a small tangle is ruled out before a large one uses up the budget" {
+  var budget = Budget.new(100, 0), pairs = hard_to_rule_out()
+  for b in 23..28 {
+    for a in 23..b { pairs.push((a, b)) }
+  }
+
+  outcome = place(rivals_of(28, pairs), 4, List.filled(28, 0), edit budget)
+  expect outcome is :impossible(bundles) and bundles.sorted() == [23, 24, 25, 26, 27]
 }

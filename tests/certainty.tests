@@ -26,6 +26,15 @@ test "a group that an item is separate from doesn't make its place less certain"
   expect hinted.next_question(distances, hints, 3) == Question { item: 7, other: 4 }
 }
 
+test "an item that has one group left rules its rivals out of that group" {
+  distances = line([0, 1, 100, 101, 200, 201, 50, 155, 102])
+  var hints = Hints.of(9, [:join(0, 1), :join(2, 3), :join(4, 5)])
+  for (a, b) in [(0, 2), (0, 4), (2, 4), (6, 8), (8, 0)] { hints.add(:separate(a, b)) }
+  expect hinted.next_question(distances, hints, 3) == Question { item: 6, other: 1 }
+  hints.add(:separate(8, 4))
+  expect hinted.next_question(distances, hints, 3) == Question { item: 7, other: 4 }
+}
+
 fn expect_best_question(
   rows: [List<F64>],
   hints: Hints,

@@ -61,3 +61,13 @@ test "many true separations help the grouping, and don't tangle it up" {
 
   expect samples.mistakes(hinted.group(distances, hints, 8).group_of, 8) < unhinted
 }
+
+test "one start nearly always finds twenty groups that stand clear of each other" {
+  distances = line(List.filled_by(100, item => item % 20 * 20 + item / 20))
+  found = List.filled_by(20, seed => hinted.group(distances, Hints.new(100), 20, Options {
+    seed,
+    starts: 1,
+  }))
+
+  expect found.count(grouping => samples.mistakes(grouping.group_of, 20) == 0) >= 18
+}

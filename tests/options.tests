@@ -1,7 +1,7 @@
-import hinted { Distances, Hint, Hints, Options }
+import hinted { Distances, Hint, Hints, NotFound, Options }
 import random
 import ./model
-import ./samples
+import ./samples { Case }
 
 // Scattered items in this many groups have many local optima, so the first guess matters.
 const item_count = 30
@@ -46,4 +46,58 @@ test "a seed always gives the same grouping, and other seeds give others" {
   }
 
   expect Set.of(results).size > 1
+}
+
+test "a start that gives up doesn't stop the later ones" {
+  var rescued = 0
+  for seed in 0..40 {
+    var rng = random.new(seed), hints = Hints.new(item_count)
+    while hints.given.size < 80 {
+      hint = samples.true_hint(rng.below(item_count), rng.below(item_count), 3)
+      if hint is :separate(_, _) { hints.add(hint) }
+    }
+
+    distances = Distances.of_rows(scattered(seed))
+    if not is_found_at_once(distances, hints, 1) and is_found_at_once(distances, hints, 8) {
+      rescued += 1
+    }
+
+    if is_found_at_once(distances, hints, 1) { expect is_found_at_once(distances, hints, 8) }
+  }
+
+  expect rescued > 0
+}
+
+fn is_found_at_once(distances: Distances, hints: Hints, starts: Int) -> Bool {
+  _ = hinted.group(distances, hints, 3, Options { starts, search_limit: 0 }) catch :gave_up {
+    return false
+  }
+
+  true
+}
+
+type TinyLimit = Int where 0 <= it <= 30
+
+test "with hardly any search, a session may give up but is never misled" (
+  case: Case,
+  search_limit: TinyLimit,
+  seed: Int,
+) {
+  var hints = case.hints(), rng = random.new(seed)
+  options = Options { seed, search_limit }
+  {
+    while hinted.next_question(case.distances(), hints, case.max_groups, options)
+        is some(question) {
+      expect not model.is_settled(
+        model.groupings(hints.given, case.max_groups),
+        question.item,
+        question.other,
+      )
+      hints.add(question.answer(rng.chance(0.4)))
+    }
+
+    expect model.groupings(hints.given, case.max_groups).size == 1
+  } catch NotFound(reason) {
+    expect reason == :gave_up or model.groupings(hints.given, case.max_groups).is_empty()
+  }
 }

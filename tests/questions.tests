@@ -22,6 +22,12 @@ test "the last group isn't asked about, unless there's room for another" {
   expect hinted.next_question(line([0, 5, 1]), hints, 3) == Question { item: 2, other: 0 }
 }
 
+test "items that have one group left are settled without a search" {
+  hints = Hints.of(6, List.filled_by(5, item => Hint.separate(item, item + 1)))
+  expect hinted.next_question(line([0, 1, 2, 3, 4, 5]), hints, 2, Options { search_limit: 0 })
+    is none
+}
+
 // With three groups, 0 and 3 have to be together, since both are separate from 1 and 2.
 const diamond: List<Hint> = [
   :separate(4, 0),
