@@ -138,9 +138,6 @@ pub fn Board.groups_to_try(
   }
 
   var groups = List<Int>(), has_empty = @group_sizes[preferred] == 0
-  prove every group, count in @rivals_in[bundle] {
-    if count > 0 { @group_of.count_of(group) > 0 }
-  }
 
   for group, size in @group_sizes {
     invariant every tried in groups { 0 <= tried < group }
@@ -217,7 +214,6 @@ pub fn Board.put(edit self, bundle: Int, group: Int, rivals: [List<Int>]) {
   @group_of[bundle] = group
   @group_sizes[group] += 1
   for at, rival in rivals[bundle] {
-    invariant @only_unplaced_wait()
     invariant has_added(@rivals_in, old @rivals_in, rivals[bundle][..at], group, 1)
 
     @rivals_in[rival][group] += 1
@@ -242,7 +238,6 @@ pub fn Board.lift(edit self, bundle: Int, rivals: [List<Int>]) {
   @group_sizes[group] -= 1
   @waiting[@barred[bundle]].add(bundle)
   for at, rival in rivals[bundle] {
-    invariant @only_unplaced_wait()
     invariant has_added(@rivals_in, old @rivals_in, rivals[bundle][..at], group, -1)
 
     @rivals_in[rival][group] -= 1

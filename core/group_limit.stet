@@ -23,6 +23,7 @@ spec fn suits(group_of: [Int], items: [Int], hints: Hints, max_groups: Int) -> B
     }
 }
 
+// If some bundles need more groups, so do the hints about their items.
 pub proof fn blame_the_items(
   items: List<Int>,
   blamed: List<Int>,
@@ -38,13 +39,10 @@ pub proof fn blame_the_items(
 
   // A group for each bundle would have been enough, so the search had all the allowed groups.
   prove fits_among(blamed, range_list(0, bundles.count()), bundles.rivals, bundles.count())
-  prove max_groups < bundles.count()
   prove every group_of: List<Int> { not suits(group_of, items, hints, max_groups) } by {
     if suits(group_of, items, hints, max_groups) {
       // With each other bundle in a group of its own, below 0, all the hints would be obeyed.
       whole = filled_in(group_of, items, bundles.of_item)
-      prove every hint in hints.given { obeys(bundles.of_item, hint) }
-      prove hints.allow(whole)
       prove fits_among(blamed, of_bundles(whole, bundles, hints), bundles.rivals, max_groups)
     }
   }
@@ -100,9 +98,7 @@ pub proof fn needs_no_spare_groups(hint: Hint, bundles: Bundles, hints: Hints, m
   } by {
     if bundles.count() < max_groups {
       used = of_bundles(group_of, bundles, hints)
-      prove every item, group in group_of { used[bundles.of_item[item]] == group } by {
-        prove hints.relation(item, bundles.members[bundles.of_item[item]][0]) == :together
-      }
+      prove every item, group in group_of { used[bundles.of_item[item]] == group }
 
       packed = renumbered(group_of, used)
       prove is_allowed(packed, hints, bundles.count())

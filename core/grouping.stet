@@ -22,6 +22,7 @@ pub fn Grouping.groups(self) -> List<List<Int>> {
 
   var groups = List<List<Int>>()
   for item, group in @group_of {
+    // The items so far are listed.
     invariant lists_items(groups, @group_of, item)
 
     groups.grow_to(group + 1, [])
@@ -76,7 +77,6 @@ pub fn item_groups(bundles: Bundles, bundle_groups: [Int]) -> List<Int> {
 
   var numbers = Map<Int, Int>(), group_of = List<Int>()
   for bundle in bundles.of_item {
-    invariant is_numbered_in_order(group_of)
     invariant every _, number in numbers { 0 <= number < numbers.size }
     invariant every number in 0..numbers.size { group_of.has(number) }
 

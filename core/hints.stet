@@ -75,8 +75,10 @@ pub proof fn placed_items_are_known(hints: Hints, anchors: [Int], a: Int, b: Int
   require hints.settle(a, anchors), hints.settle(b, anchors)
   claim hints.relation(a, b) != :unknown
 
-  prove any anchor in anchors { hints.links.are_together(a, anchor) }
-  prove any anchor in anchors { hints.links.are_together(b, anchor) }
+  // Their anchors are then the same, or else apart.
+  prove every item in [a, b] {
+    any anchor in anchors { hints.links.are_together(item, anchor) }
+  }
 }
 
 pub data NoSuchItem { item: Int }
@@ -183,7 +185,6 @@ pub fn Hints.add(edit self, hint: Hint) fails Contradiction | NoSuchItem {
     (:join(_, _), :unknown) => {
       candidates = confirmed.candidates_after_join(@anchors, @links, a, b)
       @links.join(a, b)
-      prove confirmed.are_enough(candidates, @anchors, @links)
     }
     (:separate(_, _), :unknown) => {
       candidates = [a, b]
@@ -272,12 +273,9 @@ proof fn has_an_anchor(hints: Hints, group_of: List<Int>, max_groups: Int, item:
   }
 
   groups = hints.anchors.map(anchor => group_of.get(anchor) else 0)
-  prove groups.all_distinct(group => group)
   if not groups.has(group_of[item]) {
     pigeonhole_in_range(groups + [group_of[item]], group => group, 0, max_groups)
   }
-
-  prove any anchor in hints.anchors { group_of[anchor] == group_of[item] }
 }
 
 internal fn Hints.bundle_name(self, item: Int) -> Int { @links.bundle_of[item] }

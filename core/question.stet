@@ -115,11 +115,7 @@ fn open_pair(
 
     var has_given_up = false
     for bundle in doubtful {
-      invariant known.follow_from(hints, max_groups)
-
       for anchor in doubt.likeliest_first(problem, layout, bundle, anchors) {
-        invariant known.follow_from(hints, max_groups)
-
         if known.relation(problem.bundles.members[bundle][0], anchor) != :unknown { continue }
         question = closest_pair(problem, bundle, problem.bundles.of_item[anchor])
         is_together = layout.group_of[bundle] == layout.group_of_item(problem, anchor)
@@ -169,8 +165,6 @@ proof fn nothing_is_open(
     if question.is_open(hints, max_groups) {
       a = bundles.members[bundles.of_item[question.item]][0]
       b = bundles.members[bundles.of_item[question.other]][0]
-      prove hints.relation(question.item, a) == :together
-        and hints.relation(question.other, b) == :together
       placed_items_are_known(known, anchors, a, b)
     }
   }

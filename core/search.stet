@@ -154,8 +154,9 @@ fn backtrack(rivals: [List<Int>], group_count: Size, preferred: [Int], edit step
 
   var board = Board.new(rivals, group_count), trail = List<Choice>()
   while board.most_barred(rivals) is some(bundle) {
-    invariant board.is_right(rivals, group_count)
     invariant every made in trail { 0 <= made.bundle < rivals.size }
+
+    // If anything fits, the search hasn't yet passed the last placement that does.
     invariant if can_fit(rivals, group_count) {
       can_finish(board.group_of, rivals, group_count)
         or can_recover(board.group_of, trail, rivals, group_count)
@@ -167,9 +168,6 @@ fn backtrack(rivals: [List<Int>], group_count: Size, preferred: [Int], edit step
     }
 
     while choice.untried.is_empty() {
-      invariant board.is_right(rivals, group_count)
-      invariant every made in trail { 0 <= made.bundle < rivals.size }
-      invariant 0 <= choice.bundle < rivals.size and board.group_of[choice.bundle] == unplaced
       invariant if can_fit(rivals, group_count) {
         has_way_out(board.group_of, choice, rivals, group_count)
           or can_recover(board.group_of, trail, rivals, group_count)

@@ -35,11 +35,6 @@ pub fn find(rivals: [List<Int>], easy: [Int]) -> List<Tangle> {
 
   var found = List<Tangle>()
   for first in 0..rivals.size {
-    invariant has_whole_tangles(position, rivals, is_easy)
-    invariant every tangle in found {
-      tangle.is_part_of(rivals) and tangle.rivals.size == tangle.bundles.size
-    }
-
     if is_easy[first] or position[first] != unplaced { continue }
     found.push(tangle_around(first, rivals, is_easy, edit position))
   }
@@ -68,17 +63,13 @@ fn tangle_around(first: Int, rivals: [List<Int>], is_easy: [Bool], edit position
   var tangle = Tangle { bundles: [first], rivals: [] }
   position[first] = 0
   while tangle.rivals.size < tangle.bundles.size {
-    invariant tangle.is_part_of(rivals)
-    invariant has_gained(position, old position, tangle.bundles, is_easy)
     invariant every at in 0..tangle.rivals.size {
       every rival in rivals[tangle.bundles[at]] { is_easy[rival] or position[rival] != unplaced }
     }
 
     others = rivals[tangle.bundles[tangle.rivals.size]].filter(rival => not is_easy[rival])
-    spec reached = tangle.bundles
     spec before = position
     for at, rival in others {
-      invariant reached.is_prefix_of(tangle.bundles)
       invariant has_gained(position, old position, tangle.bundles, is_easy)
       invariant every bundle, its in before { its == unplaced or position[bundle] == its }
       invariant every done in others[..at] { position[done] != unplaced }
@@ -88,6 +79,7 @@ fn tangle_around(first: Int, rivals: [List<Int>], is_easy: [Bool], edit position
       tangle.bundles.push(rival)
     }
 
+    // Rivalry is mutual, so a rival from an earlier tangle would have drawn this bundle into it.
     prove every rival in others { (old position)[rival] == unplaced }
     tangle.rivals.push(others.map(rival => position[rival]))
   }
