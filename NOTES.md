@@ -21,6 +21,8 @@
    still exists.
 6. Confirmed groups really are separate from each other, by my own hints.
 7. A placement is marked as forced exactly when my hints leave that item nowhere else to go.
+8. I'm only told that my hints need more groups when they do, and that there's nothing left to ask
+   when every pair is settled.
 
 ## Other rules
 - Groups are numbered from 0, in order of their first items. Fewer than the limit are used if that

@@ -63,27 +63,43 @@ Memory and time grow with the square of the number of items. With ten groups, a 
 400 MB. The time is roughly in proportion to `starts`, which is 8 by default.
 
 ## What's proved
-These cover the calls that return or fail. That no call panics or runs forever is only tested.
+These cover the calls that return or fail. That no call panics or runs forever is only tested, and
+so is that a search doesn't end in `:gave_up` when it needn't.
 - The accepted hints never contradict each other, and a refused hint changes nothing.
-- Where `relation` says together or apart, every grouping that obeys the hints agrees.
+- `relation` says together or apart exactly when every grouping that obeys the hints agrees.
 - Items of one confirmed group are together, and items of different ones are apart, in that sense.
+  Once there's a separation, some group is confirmed, and no item is apart from all of them.
+- `retract` removes just that hint's copies, returns whether there were any, and keeps the number of
+  items.
+- After `:too_few_groups(items)`, no grouping within the limit obeys the hints, or even just the
+  hints among those items. Fewer items may be enough to show that.
+- `next_question` returns none only when all the groupings that obey the hints and the limit agree
+  about every pair.
 - A placement is marked as forced exactly when more than one group is allowed, and moving that item
-  alone to any other would break a hint.
+  alone to any other would break a hint. It's then `:joined` exactly when a hint joins it to another.
+- Groups are numbered from 0 in order of their first items. `groups()` lists each item once, in order
+  and under its own group.
+- `Contradiction.hints()` lists the chain's links, and no grouping obeys them all.
+- `Question.answer()` gives a hint that allows just the groupings which agree with the answer.
 
 ## What's checked on every call
-The searches aren't proved. It's proved that their answers pass these checks, which panic otherwise.
+What the searches rule out is proved, but what they find isn't. It's proved that what they find passes
+these checks, which panic otherwise.
 - A grouping has every item, obeys every hint, and has no more groups than allowed.
-- A contradiction's chain is made of the given hints and the refused one. It's proved that no
-  grouping obeys such a chain.
+- A contradiction's chain is made of the given hints and the refused one. It runs between the items
+  of a refused separation, or of the earliest separation that a refused join conflicts with.
 - For each of a question's two answers, there's a grouping that obeys it, the hints and the limit on
   groups. So earlier answers don't settle it.
+- When there's no question left, there is a grouping.
 
 ## What's only tested
-Against trying every grouping of a few items:
-- A grouping is found if there is one, and `:too_few_groups` is right.
-- `next_question` returns none only when every pair is settled.
-- `relation` misses nothing that the hints imply, and no group that could be confirmed is left out.
-- `Contradiction.hints()` lists the chain's links, and no move or swap improves a result.
+Against slow models, on a few items:
+- A grouping or a question is found if there is one.
+- The question is about the least certain item that has an open pair with a confirmed group, or with
+  the joined items that stand in for one, and names the closest item of the likeliest such group. If
+  only other pairs are open, it's only tested that one of those is asked.
+- A contradiction's chain is a shortest one, and confirmed groups only grow as hints are added.
+- No move or swap improves a result, and one more start never makes it worse.
 
-By examples: which question comes first, whether a forced item is `:joined` or `:kept_out`,
-`groups()`, giving up, reading distances, and how good the groupings and questions are.
+By examples: that each start and the seed count, giving up, reading distances, the messages, and how
+good the groupings and questions are.
