@@ -35,6 +35,13 @@ test "an item that has one group left rules its rivals out of that group" {
   expect hinted.next_question(distances, hints, 3) == Question { item: 7, other: 4 }
 }
 
+test "an item halfway between two groups is asked about first, even if it's alone in a third" {
+  distances = line([0, 1, 2, 49, 98, 99, 100])
+  hints = Hints.of(7, [:separate(0, 6)])
+  expect hinted.group(distances, hints, 3).groups() == [[0, 1, 2], [3], [4, 5, 6]]
+  expect hinted.next_question(distances, hints, 3) == Question { item: 3, other: 0 }
+}
+
 fn expect_best_question(
   rows: [List<F64>],
   hints: Hints,
