@@ -42,6 +42,23 @@ test "an item halfway between two groups is asked about first, even if it's alon
   expect hinted.next_question(distances, hints, 3) == Question { item: 3, other: 0 }
 }
 
+test "a stray between two tight groups is asked about before the items of those groups" (
+  seed: Int,
+) {
+  var rng = random.new(seed)
+  low = List.filled_by(rng.between(1, 6), _ => rng.below(20))
+  high = List.filled_by(rng.between(1, 6), _ => 1000 + rng.below(20))
+
+  // The stray is one item, or several that are joined.
+  stray = List.filled_by(rng.between(1, 3), _ => rng.between(450, 550))
+  first_stray = low.size + high.size
+  places = low + high + stray
+  var hints = Hints.of(places.size, [:separate(0, low.size)])
+  for item in first_stray + 1..places.size { hints.add(:join(first_stray, item)) }
+  expect hinted.next_question(line(places), hints, each(2, 3)) is some(question)
+    and question.item >= first_stray
+}
+
 fn expect_best_question(
   rows: [List<F64>],
   hints: Hints,
