@@ -56,7 +56,8 @@ lowers the sum of each item's mean distance to its group, and keeps the best res
 optimum, and may not be the best grouping there is. Pass squared distances for k-means' measure.
 
 It asks about the item whose two nearest groups are most nearly tied, leaving out the confirmed
-groups that it's separate from. The other item is the closest one in the likeliest confirmed group.
+groups that it's separate from, and a group that it has to itself. The other item is the closest one
+in the likeliest confirmed group.
 
 Memory and time grow with the square of the number of items. With ten groups, a call to `group` or
 `next_question` took about 0.2 s for 2,000 items, and 6 to 18 s for 10,000, whose distances take

@@ -28,8 +28,8 @@ pub fn least_certain_first(
 }
 
 // How near a bundle's nearest group is, compared with its second nearest. That's 1 for a toss-up,
-// and 0 when there's no contest. Groups that aren't confirmed yet count too, so that they get
-// found.
+// and 0 when there's no contest. Groups that aren't confirmed yet count too, but not one that has
+// only this bundle.
 fn doubt(problem: Problem, layout: Layout, bundle: Int, ruled_out: Set<Int>) -> F64 {
   var nearest = F64.infinity(), second = F64.infinity()
   for group in 0..problem.group_count {
@@ -45,11 +45,11 @@ fn doubt(problem: Problem, layout: Layout, bundle: Int, ruled_out: Set<Int>) -> 
   if nearest == second { 1.0 } else { nearest / second }
 }
 
-// The anchors, starting with the one that a bundle most likely belongs with.
+// The anchors, starting with the one that a bundle most likely belongs with. None is its own item.
 pub fn likeliest_first(problem: Problem, layout: Layout, bundle: Int, anchors: [Int]) -> List<Int> {
   anchors.sorted_by(anchor => {
     layout.mean_distance(problem, bundle, layout.group_of_item(problem, anchor))
-      else panic("an anchor's group isn't empty")
+      else panic("the anchor is another item of its group")
   })
 }
 

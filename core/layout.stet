@@ -83,11 +83,11 @@ pub fn Layout.group_of_item(self, problem: Problem, item: Int) -> Int {
   @group_of[problem.bundles.of_item[item]]
 }
 
-// The mean distance from a bundle's items to a group's, or none if the group is empty.
+// The mean distance from a bundle's items to a group's, or none if the group has no other items.
 pub fn Layout.mean_distance(self, problem: Problem, bundle: Int, group: Int) -> F64? {
-  items = problem.bundles.members[bundle]
-  pairs = items.size * @tallies[group].size
-  if pairs == 0 { none } else { @sum_to(group, items) / F64(pairs) }
+  (items, size) = (problem.bundles.members[bundle][..], @tallies[group].size)
+  if size == 0 or (group == @group_of[bundle] and size == items.size) { return none }
+  @sum_to(group, items) / F64(items.size * size)
 }
 
 // Groups that cost the same are left out, so that a huge one can't hide a gain among the others.

@@ -67,12 +67,13 @@ fn Session.after_elimination(self) -> List<List<Int>> {
   ways
 }
 
-// How nearly the two nearest groups are tied, from 0 to 1. Being near itself is no reason to be sure
-// of an item, so a group only counts if it has others.
+// How nearly the two nearest groups are tied, from 0 to 1. Being near itself is no reason to be
+// sure of an item, so a group only counts if it has others.
 fn Session.doubt(self, items: [Int], ruled_out: [List<Int>]) -> F64 {
   with_others = model.items.filter(other => not items.has(other)).map(other => @group_of[other])
-  groups =
-    Set.of(with_others).keys().filter(group => ruled_out.all(others => @group_of[others[0]] != group))
+  groups = Set.of(with_others)
+    .keys()
+    .filter(group => ruled_out.all(others => @group_of[others[0]] != group))
   [nearest, second, ..] = groups.map(group => @distance_to(items, group)).sorted() else return 0.0
   if second == 0.0 { 1.0 } else { nearest / second }
 }
