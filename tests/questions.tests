@@ -71,6 +71,14 @@ test "a pair that's too hard to decide doesn't keep an easy one from being asked
     == Question { item: 5, other: 0 }
 }
 
+test "an item that's free to move is asked about, even if no confirmed group can take it" {
+  // Only items 4 and 0 are confirmed. Item 4 could go with 1 or 2, and no other item can move.
+  (distances, hints) = (line([0, 100, 200, 1, 101]), Hints.of(5, diamond))
+  options = Options { search_limit: 0 }
+  expect hinted.group(distances, hints, 3, options).placements[4] == :free
+  expect hinted.next_question(distances, hints, 3, options) == Question { item: 4, other: 1 }
+}
+
 test "there's nothing to ask about fewer than two items, or one group" {
   expect hinted.next_question(line([]), Hints.new(0), 2) is none
   expect hinted.next_question(line([1]), Hints.new(1), 2) is none
