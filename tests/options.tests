@@ -101,3 +101,36 @@ test "with hardly any search, a session may give up but is never misled" (
     expect reason == :gave_up or model.groupings(hints.given, case.max_groups).is_empty()
   }
 }
+
+// Each grouping that differs from this one, and only in where one set of joined items is.
+fn one_move_away(start: [Int], hints: [Hint], limit: Int) -> List<List<Int>> {
+  model.groupings(hints, limit).filter(
+    way => way != start and model.items.any(moved => {
+      others = model.items.filter(item => model.joins_between(hints, moved, item) is none)
+      others.all(a => others.all(b => (way[a] == way[b]) == (start[a] == start[b])))
+    })
+  )
+}
+
+test "next_question never gives up while one move would give another grouping" {
+  var rng = random.new(each(0..500)), hints = Hints.new(model.item_count)
+  distances = Distances.of_rows(samples.scattered(model.item_count, edit rng))
+  limit = rng.between(2, 4)
+  for _ in 0..rng.below(20) {
+    (a, b) = (rng.below(model.item_count), rng.below(model.item_count))
+    hints.add(if rng.chance(0.05) { :join(a, b) } else { :separate(a, b) }) catch _ {}
+  }
+
+  options = Options { search_limit: each(0, 3) }
+  loop {
+    found = hinted.group(distances, hints, limit, options) catch _ { return }
+    asked = hinted.next_question(distances, hints, limit, options) catch :gave_up {
+      expect one_move_away(found.group_of, hints.given, limit).is_empty()
+      return
+    }
+
+    question = asked else return
+    expect not model.is_settled(model.groupings(hints.given, limit), question.item, question.other)
+    hints.add(question.answer(rng.chance(0.4)))
+  }
+}
