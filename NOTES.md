@@ -39,7 +39,8 @@
   but isn't listed in that group either. Questions are picked as if it were.
 - Until a group is confirmed, questions compare items with the largest set of joined items, or of
   several, the one whose place is most certain.
-- A pair is passed over if the search can't tell whether it's settled. If that leaves nothing to ask,
-  the call fails with `:gave_up`.
+- A pair is passed over if the search can't tell whether it's settled. If that leaves no pair with a
+  confirmed group, it asks about an item that could move between any two groups. If there's none, the
+  call fails with `:gave_up`.
 - `next_question` may spend `search_limit` twice: on the grouping, and on finding an open pair.
 - A table of distances has to be symmetric and have zeros on its diagonal, to one part in a million.

@@ -144,8 +144,31 @@ fn open_pair(
       }
     }
 
-    if has_given_up { fail NotFound.gave_up }
+    if has_given_up {
+      return easy_pair(problem, layout, known) else fail NotFound.gave_up
+    }
   }
+}
+
+// Finds an open pair with no search, by comparing each bundle with an item of every group, whether
+// or not it's confirmed. There's one if moving any bundle would give another grouping.
+fn easy_pair(problem: Problem, layout: Layout, known: Hints) -> (Question, List<Int>)? {
+  var first_items = Map<Int, Int>()
+  for bundle, group in layout.group_of {
+    _ = first_items.get_or_insert(group, problem.bundles.members[bundle][0])
+  }
+
+  anchors = first_items.values()
+  for bundle in doubt.least_certain_first(problem, layout, known, anchors) {
+    item = problem.bundles.members[bundle][0]
+    unknown = anchors.filter(anchor => known.relation(item, anchor) == :unknown)
+    for anchor in doubt.likeliest_first(problem, layout, bundle, unknown) {
+      group_of = nudge(problem, layout, bundle, anchor) else continue
+      return (closest_pair(problem, bundle, problem.bundles.of_item[anchor]), group_of)
+    }
+  }
+
+  none
 }
 
 // Once no bundle is in doubt about any anchor, no pair of items is in doubt either.
