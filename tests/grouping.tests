@@ -34,6 +34,24 @@ test "needing more groups, and giving up, are failures of their own" {
   expect hinted.group(distances, hints, 3) succeeds
 }
 
+test "ten confirmed groups are known not to fit in nine, among thousands of other hints" {
+  var rng = random.new(1), hints = Hints.new(300)
+  distances = samples.clouds(300, 10, edit rng)
+  for b in 0..10 {
+    for a in 0..b { hints.add(:separate(a, b)) }
+  }
+
+  while hints.given.size < 5400 {
+    hint = samples.true_hint(rng.below(300), rng.below(300), 10)
+    if hint is :separate(_, _) { hints.add(hint) }
+  }
+
+  confirmed = hints.confirmed_groups().flat_map(items => items)
+  expect confirmed == [0, 1, 2, 3, 4, 5, 6, 7, 8, 9]
+  expect hinted.group(distances, hints, 9) fails NotFound.too_few_groups(confirmed)
+  expect hinted.next_question(distances, hints, 9) fails NotFound.too_few_groups(confirmed)
+}
+
 test "a grouping is found just when the model has one" (case: Case, seed: Int) {
   hints = case.hints()
   possible = model.groupings(hints.given, case.max_groups)
