@@ -43,6 +43,8 @@ pub fn group(
     group_limit.is_too_low(max_groups, items, hints) and not grouping.exists(hints, max_groups)
   }
 
+  claim if hints.confirmed_groups().size > max_groups { fails NotFound(:too_few_groups(_)) }
+
   grouping.find(distances, hints, max_groups, options)
 }
 
@@ -64,6 +66,8 @@ pub fn next_question(
   claim if fails NotFound(:too_few_groups(items)) {
     group_limit.is_too_low(max_groups, items, hints) and not grouping.exists(hints, max_groups)
   }
+
+  claim if hints.confirmed_groups().size > max_groups { fails NotFound(:too_few_groups(_)) }
 
   question.next(distances, hints, max_groups, options)
 }
