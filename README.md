@@ -74,6 +74,7 @@ so is that a search doesn't end in `:gave_up` when it needn't.
   items.
 - After `:too_few_groups(items)`, no grouping within the limit obeys the hints, or even just the
   hints among those items. Fewer items may be enough to show that.
+- If more groups are confirmed than allowed, `group` and `next_question` fail with `:too_few_groups`.
 - `next_question` returns none only when all the groupings that obey the hints and the limit agree
   about every pair.
 - A placement is marked as forced exactly when more than one group is allowed, and moving that item

@@ -23,6 +23,27 @@ spec fn suits(group_of: [Int], items: [Int], hints: Hints, max_groups: Int) -> B
     }
 }
 
+// Bundles that are all each other's rivals don't fit in fewer groups than there are bundles.
+pub proof fn each_needs_a_group(blamed: List<Int>, rivals: [List<Int>], group_count: Int) {
+  require 0 <= group_count < blamed.size, every bundle in blamed { 0 <= bundle < rivals.size }
+  require every i, one in blamed {
+    every j, other in blamed { i == j or rivals[one].has(other) }
+  }
+
+  claim search.need_more_groups(blamed, rivals, group_count)
+
+  prove every group_of: List<Int> { not fits_among(blamed, group_of, rivals, group_count) } by {
+    if fits_among(blamed, group_of, rivals, group_count) {
+      pigeonhole_in_range(
+        blamed.map(bundle => group_of.get(bundle) else 0),
+        group => group,
+        0,
+        group_count,
+      )
+    }
+  }
+}
+
 // If some bundles need more groups, so do the hints about their items.
 pub proof fn blame_the_items(
   items: List<Int>,

@@ -64,7 +64,10 @@ pub fn find(
     group_limit.is_too_low(max_groups, items, hints)
   }
 
+  claim if hints.anchors.size > max_groups { fails NotFound(:too_few_groups(_)) }
+
   bundles = Bundles.of(hints)
+  solve.check_room(hints, bundles, max_groups)
   problem = Problem.new(distances, bundles, min(max_groups, bundles.count()))
   layout = solve.best_layout(problem, options)
   group_of = checked(item_groups(bundles, layout.group_of), hints, max_groups)

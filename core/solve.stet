@@ -1,6 +1,7 @@
 // Finds a good layout that keeps rivals apart, or says why it found none.
 
 import random
+import ./bundles { Bundles }
 import ./group_limit
 import ./hints { Hints }
 import ./layout { Layout, Problem }
@@ -33,6 +34,25 @@ NotFound is Shown {
       :gave_up => "the search gave up, and a higher search_limit may find an answer"
     }
   }
+}
+
+// Confirmed groups are all separate, so it takes no search to see that there are too many. A search
+// might never come across them among the other hints.
+pub fn check_room(hints: Hints, bundles: Bundles, max_groups: GroupLimit) fails NotFound {
+  proved require bundles.are_of(hints)
+  claim succeeds == (hints.anchors.size <= max_groups)
+  claim never fails NotFound(:gave_up)
+  claim if fails NotFound(:too_few_groups(items)) {
+    group_limit.is_too_low(max_groups, items, hints)
+  }
+
+  if hints.anchors.size <= max_groups { return }
+
+  confirmed = hints.anchors.map(anchor => bundles.of_item[anchor])
+  items = bundles.items_of(confirmed)
+  proof group_limit.each_needs_a_group(confirmed, bundles.rivals, min(max_groups, bundles.count()))
+  proof group_limit.blame_the_items(items, confirmed, bundles, hints, max_groups)
+  fail NotFound.too_few_groups(items)
 }
 
 pub fn best_layout(problem: Problem, options: Options) -> Layout fails NotFound {

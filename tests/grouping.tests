@@ -30,8 +30,16 @@ test "needing more groups, and giving up, are failures of their own" {
   distances = line([0, 1, 2, 3, 4])
   hints = Hints.of(5, [:separate(0, 1), :separate(1, 2), :join(2, 4), :separate(4, 0)])
   expect hinted.group(distances, hints, 2) fails :too_few_groups([0, 1, 2, 4])
-  expect hinted.group(distances, hints, 2, Options { search_limit: 0 }) fails :gave_up
+  expect hinted.group(distances, hints, 2, Options { search_limit: 0 }) fails :too_few_groups([
+    0, 1, 2, 4,
+  ])
   expect hinted.group(distances, hints, 3) succeeds
+
+  // Here only two groups are confirmed, so it takes a search.
+  ring = Hints.of(5, List.filled_by(5, item => Hint.separate(item, (item + 1) % 5)))
+  expect hinted.group(distances, ring, 2) fails :too_few_groups([0, 1, 2, 3, 4])
+  expect hinted.group(distances, ring, 2, Options { search_limit: 0 }) fails :gave_up
+  expect hinted.group(distances, ring, 3) succeeds
 }
 
 test "ten confirmed groups are known not to fit in nine, among thousands of other hints" {
