@@ -1,0 +1,36 @@
+// Times the built package on hints that name large sets of joined items. It compares two runs, so
+// the machine's speed makes no difference.
+import hinted { Distances, Hint, Hints, Options }
+
+// Most items are in a crowd, and the rest are each far from all others.
+const crowd_size = 2700
+const stray_count = 300
+const item_count = crowd_size + stray_count
+
+fn place(item: Int) -> F64 {
+  if item < crowd_size { F64(item) / F64(crowd_size) } else { 10.0 * F64(item - crowd_size + 1) }
+}
+
+// The quickest of three runs, in case the machine is busy.
+fn time_to_group(distances: Distances, given: [Hint]) -> Duration {
+  hints = Hints.of(item_count, given)
+  times = List.filled_by(3, _ => {
+    start = Clock.monotonic()
+    grouping = hinted.group(distances, hints, stray_count + 1, Options { starts: 1 })
+    if grouping.groups()[0].size != crowd_size { panic("the crowd should be one group") }
+    Clock.monotonic() - start
+  })
+
+  times.min() else panic("there were three runs")
+}
+
+fn main() {
+  distances = Distances.by(item_count, (a, b) => place(b) - place(a))
+  joins = List.filled_by(crowd_size - 1, item => Hint.join(item, item + 1))
+  separations = List.filled_by(stray_count, stray => Hint.separate(0, crowd_size + stray))
+  (before, after) = (time_to_group(distances, joins), time_to_group(distances, joins + separations))
+  Console.print("{before}, and {after} with separations")
+  if after > before * 8 {
+    panic("separations that the grouping already obeys slowed it down")
+  }
+}
