@@ -89,3 +89,20 @@ fn expect_no_better_change(seed: u32, scale: Scale) {
     }
   }
 }
+
+// Rounding in a large bundle's sums mustn't pass for a gain, as each move of it takes a long time.
+test "a large bundle stays put when every place for it costs the same" {
+  var rng = random.new(each(0..10))
+  (size, near) = (rng.between(300, 900), rng.float() / 2.0)
+  distances = Distances.by(size + 3, (_, b) => if b < size { near } else { 1.0 })
+  var hints = Hints.of(size + 3, List.filled_by(size - 1, item => :join(item, item + 1)))
+  if each(true, false) { hints.add(:separate(0, size)) }
+
+  // The bundle is alone, alone with a group to spare, or with one of the three other items.
+  (group_count, start) = each((4, [0, 1, 2, 3]), (5, [0, 1, 2, 3]), (3, [0, 1, 2, 0]))
+  bundles = Bundles.of(hints)
+  problem = Problem.new(distances, bundles, group_count)
+  var layout = Layout.of(problem, copy start[..])
+  _ = layout.descend(problem, 1)
+  expect layout.group_of[0] == 0
+}

@@ -24,13 +24,25 @@ fn time_to_group(distances: Distances, given: [Hint]) -> Duration {
   times.min() else panic("there were three runs")
 }
 
-fn main() {
-  distances = Distances.by(item_count, (a, b) => place(b) - place(a))
-  joins = List.filled_by(crowd_size - 1, item => Hint.join(item, item + 1))
-  separations = List.filled_by(stray_count, stray => Hint.separate(0, crowd_size + stray))
+// The crowd is joined into some sets, and each set is separated from every stray.
+fn compare(distances: Distances, set_count: Size) {
+  joins = List.filled_by(crowd_size - set_count, item => Hint.join(item, item + set_count))
+  separations = List.filled_by(set_count * stray_count, at => {
+    Hint.separate(at % set_count, crowd_size + at / set_count)
+  })
+
   (before, after) = (time_to_group(distances, joins), time_to_group(distances, joins + separations))
-  Console.print("{before}, and {after} with separations")
+  Console.print("{set_count.with_noun("set", "sets")}: {before}, and {after} with separations")
   if after > before * 8 {
     panic("separations that the grouping already obeys slowed it down")
+  }
+}
+
+fn main() {
+  spread = Distances.by(item_count, (a, b) => place(b) - place(a))
+  tied = Distances.by(item_count, (_, b) => if b < crowd_size { 0.1 } else { 1.0 })
+  for set_count in [1, 2, 3, 20] {
+    compare(spread, set_count)
+    compare(tied, set_count)
   }
 }
