@@ -25,10 +25,11 @@ pub spec fn Problem.is_for(self, hints: Hints, max_groups: Int) -> Bool {
   @bundles.are_of(hints) and @group_count == min(max_groups, @bundles.count())
 }
 
+// Each item's distances are added up by themselves, since one long sum would round far more.
 fn sum_within(distances: Distances, items: [Int]) -> F64 {
   var sum = 0.0
   for at, item in items {
-    for earlier in items[..at] { sum += distances.between(item, earlier) }
+    sum += items[..at].sum(earlier => distances.between(item, earlier))
   }
 
   sum
@@ -49,6 +50,13 @@ fn Tally.plus(self, part: Tally, between: F64) -> Tally {
 // The part is in this set, so `between` counts each of its own pairs twice.
 fn Tally.minus(self, part: Tally, between: F64) -> Tally {
   Tally { size: @size - part.size, within: @within - between + part.within }
+}
+
+// How much of a change in this set's cost may be only rounding. When most of a large set leaves,
+// the error in its sum stays behind, and is shared among fewer items.
+fn Tally.rounding(self, after: Tally) -> F64 {
+  size = if after.size == 0 { @size } else { min(@size, after.size) }
+  Tally { size, within: @within }.cost() * least_gain
 }
 
 pub type Layout {
@@ -186,11 +194,13 @@ fn Layout.better_group(self, problem: Problem, bundle: Int, fine: F64) -> Int? {
   var best: Int? = none, best_gain = 0.0
   for group, tally in @tallies {
     if group == own { continue }
-    before = @tallies[own].cost() + tally.cost()
-    var gain = before - left.cost() - tally.plus(part, @sum_to(group, items)).cost()
+    entered = tally.plus(part, @sum_to(group, items))
+    var gain = @tallies[own].cost() + tally.cost() - left.cost() - entered.cost()
     more_clashes = rivals_in[group] - rivals_in[own]
     if more_clashes != 0 { gain -= fine * F64(more_clashes) }
-    if gain > best_gain and gain > before * least_gain { (best, best_gain) = (group, gain) }
+    if gain > best_gain and gain > @tallies[own].rounding(left) + tally.rounding(entered) {
+      (best, best_gain) = (group, gain)
+    }
   }
 
   best
@@ -242,10 +252,10 @@ fn Layout.swap_helps(self, problem: Problem, leaving: [Int], arriving: [Int]) ->
   (own, other) = (@group_of[leaving[0]], @group_of[arriving[0]])
   (out, into) = (Part.of(problem, leaving), Part.of(problem, arriving))
   across = sum_between(problem.distances, out.items, into.items)
-  before = @tallies[own].cost() + @tallies[other].cost()
-  after = @traded(problem, own, out, into, across).cost()
-    + @traded(problem, other, into, out, across).cost()
-  before - after > before * least_gain
+  own_after = @traded(problem, own, out, into, across)
+  other_after = @traded(problem, other, into, out, across)
+  gain = @tallies[own].cost() + @tallies[other].cost() - own_after.cost() - other_after.cost()
+  gain > @tallies[own].rounding(own_after) + @tallies[other].rounding(other_after)
 }
 
 // A group's tally if one part left it and another came in. `across` is the sum between the two.
