@@ -14,11 +14,30 @@ pub type Problem {
   pub readonly group_count: Size,
   // For each bundle, the sum of the distances between its own pairs of items.
   inner: List<F64>,
+  // For each large bundle, the sum of the distances to its items from each item. A swap with every
+  // other group may have to weigh it.
+  to_large: Map<Int, List<F64>>,
 }
+
+// From this size on, those sums take no more than a sixteenth of the distances' memory.
+const large_size = 32
 
 pub fn Problem.new(distances: Distances, bundles: Bundles, group_count: Size) -> Problem {
   inner = bundles.members.map(items => sum_within(distances, items))
-  Problem { distances, bundles, group_count, inner }
+  var to_large = Map<Int, List<F64>>()
+  for bundle, items in bundles.members {
+    if items.size < large_size { continue }
+    to_large[bundle] =
+      List.filled_by(bundles.of_item.size, item => sum_between(distances, [item], items))
+  }
+
+  Problem { distances, bundles, group_count, inner, to_large }
+}
+
+// The sum of the distances from a bundle's items to some others.
+fn Problem.sum_from(self, bundle: Int, others: [Int]) -> F64 {
+  sums = @to_large.get(bundle) else return sum_between(@distances, @bundles.members[bundle], others)
+  others.sum(other => sums[other])
 }
 
 pub spec fn Problem.is_for(self, hints: Hints, max_groups: Int) -> Bool {
@@ -251,7 +270,7 @@ fn Layout.chain(self, bundles: Bundles, first: Int, other: Int) -> List<Int> {
 fn Layout.swap_helps(self, problem: Problem, leaving: [Int], arriving: [Int]) -> Bool {
   (own, other) = (@group_of[leaving[0]], @group_of[arriving[0]])
   (out, into) = (Part.of(problem, leaving), Part.of(problem, arriving))
-  across = sum_between(problem.distances, out.items, into.items)
+  across = leaving.sum(bundle => problem.sum_from(bundle, into.items))
   own_after = @traded(problem, own, out, into, across)
   other_after = @traded(problem, other, into, out, across)
   gain = @tallies[own].cost() + @tallies[other].cost() - own_after.cost() - other_after.cost()
@@ -277,8 +296,15 @@ fn Layout.traded(self, problem: Problem, group: Int, out: Part, into: Part, acro
 data Part { items: List<Int>, tally: Tally }
 
 fn Part.of(problem: Problem, bundles: [Int]) -> Part {
-  items = bundles.flat_map(bundle => problem.bundles.members[bundle]).sorted()
-  Part { items, tally: Tally { size: items.size, within: sum_within(problem.distances, items) } }
+  var items = List<Int>(), within = 0.0
+
+  // Distances are quickest to read in order.
+  for bundle in bundles.sorted() {
+    within += problem.inner[bundle] + problem.sum_from(bundle, items)
+    items.extend(problem.bundles.members[bundle])
+  }
+
+  Part { items, tally: Tally { size: items.size, within } }
 }
 
 fn sum_between(distances: Distances, these: [Int], those: [Int]) -> F64 {

@@ -61,17 +61,28 @@ test "a group with a huge cost doesn't stop the others from improving" {
   expect_no_better_change(4266685278, :with_huge)
 }
 
-fn expect_no_better_change(seed: u32, scale: Scale) {
+test "no move or swap beats an improved layout that has large bundles" {
+  expect_no_better_change(u32(each(0..15)), each(Scale.all), large_count: each(1, 2))
+}
+
+fn expect_no_better_change(seed: u32, scale: Scale, large_count: Size = 0) {
   var rng = random.new(seed)
-  count = rng.between(1, 14)
+  small_count = rng.between(1, 14)
+  count = small_count + large_count * large_size
   group_count = rng.between(1, 4)
   distances = Distances.by(count, (_, _) => random_distance(edit rng, scale))
 
   // The hints are all true of the start.
-  item_groups = List.filled_by(count, _ => rng.below(group_count))
+  var item_groups = List.filled_by(small_count, _ => rng.below(group_count))
   var hints = Hints.new(count)
-  for _ in 0..rng.below(count) {
-    (a, b) = (rng.below(count), rng.below(count))
+  for item in small_count..count {
+    leader = (item - small_count) / large_size % small_count
+    item_groups.push(item_groups[leader])
+    hints.add(:join(item, leader))
+  }
+
+  for _ in 0..rng.below(small_count) {
+    (a, b) = (rng.below(small_count), rng.below(small_count))
     hints.add(if item_groups[a] == item_groups[b] { :join(a, b) } else { :separate(a, b) })
   }
 

@@ -17,7 +17,7 @@ fn time_to_group(distances: Distances, given: [Hint]) -> Duration {
   times = List.filled_by(3, _ => {
     start = Clock.monotonic()
     grouping = hinted.group(distances, hints, stray_count + 1, Options { starts: 1 })
-    if grouping.groups()[0].size != crowd_size { panic("the crowd should be one group") }
+    if grouping.groups().size != stray_count + 1 { panic("a group was left empty") }
     Clock.monotonic() - start
   })
 
