@@ -146,6 +146,15 @@ pub fn Hints.confirmed_groups(self) -> List<List<Int>> {
     }
   }
 
+  // A group has every item that's together with it.
+  claim every group in result {
+    every member in group {
+      every item in 0..@item_count() {
+        if @links.are_together(item, member) { group.has(item) }
+      }
+    }
+  }
+
   // No item is left out that's separate from all of them.
   claim if result.is_empty() {
     every hint in @given { hint is :join(_, _) }
