@@ -166,7 +166,6 @@ pub fn Board.groups_to_try(
     }
   } by {
     prove times_barred(bundle, whole[bundle], @group_of, rivals) == 0
-    prove any tried in groups { stands_for(tried, whole[bundle], @group_of, group_count) }
     if groups.first_where(group => stands_for(group, whole[bundle], @group_of, group_count))
         is some(tried) {
       finish_by_swapping(whole, @group_of, rivals, group_count, bundle, tried)

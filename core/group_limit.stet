@@ -119,7 +119,6 @@ pub proof fn needs_no_spare_groups(hint: Hint, bundles: Bundles, hints: Hints, m
   } by {
     if bundles.count() < max_groups {
       used = of_bundles(group_of, bundles, hints)
-      prove every item, group in group_of { used[bundles.of_item[item]] == group }
 
       packed = renumbered(group_of, used)
       prove is_allowed(packed, hints, bundles.count())

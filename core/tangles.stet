@@ -68,10 +68,8 @@ fn tangle_around(first: Int, rivals: [List<Int>], is_easy: [Bool], edit position
     }
 
     others = rivals[tangle.bundles[tangle.rivals.size]].filter(rival => not is_easy[rival])
-    spec before = position
     for at, rival in others {
       invariant has_gained(position, old position, tangle.bundles, is_easy)
-      invariant every bundle, its in before { its == unplaced or position[bundle] == its }
       invariant every done in others[..at] { position[done] != unplaced }
 
       if position[rival] != unplaced { continue }
