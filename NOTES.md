@@ -2,13 +2,27 @@
 
 ## Open questions about the spec
 - **How many groups?** The spec doesn't say, but without a limit a grouping could never be hard to
-  find. So the caller gives the most groups that there may be.
+  find. So the caller gives the most groups that there may be. More groups nearly always cost less,
+  so all of them tend to be used: with a limit of 100, seven items get a group each. The alternative
+  is a price for each group.
 - **Are hints that need more groups than that a contradiction?** Here they aren't, since they agree
   with each other, and a higher limit would meet them. They're accepted, and grouping them fails.
 - **Does the limit help to settle a question?** Here it does. With two groups, "A isn't with B" and
-  "B isn't with C" put A with C, so that isn't asked. A caller who's unsure should set it high.
+  "B isn't with C" put A with C, so that isn't asked. A higher limit gets it asked, but splits the
+  grouping further too.
+- **Is an item's doubt about the confirmed groups alone?** The spec says "among them", but here the
+  other groups count too. So of 0, 1, 2, 50, 51, 98, 99 and 100, with the ends confirmed and three
+  groups, 50 and 51 have a clear group of their own and are asked about last. Counting only confirmed
+  groups would ask about them first, and ignore doubt between unconfirmed ones.
 - **When is a placement forced?** Here, when moving that item alone to any other group would break a
-  hint. That's about the returned grouping, and not about every grouping that there could be.
+  hint. That's about the returned grouping, and not about every grouping that there could be. A move
+  to an empty group counts, so two separated items are `:free` under a limit of three.
+- **How often may the search give up?** Here, many separations with few joins can make it. A session
+  on 100 items in 8 groups, with 1,700 separations, ended in `:gave_up` where none would be more
+  useful. Rarely, an answer leaves hints for which `group` gives up too, though a grouping exists.
+  Avoiding that would take keeping the grouping from one call to the next.
+- **Should hints have a JSON form?** Here they don't, so a caller saves them as `Bytes`, or in a type
+  of its own. Adding one would make the cases' names a saved format.
 
 ## Rules that must always hold
 1. A grouping that I get obeys every hint that I gave, and has no more groups than I allowed.
@@ -25,8 +39,10 @@
    when every pair is settled.
 
 ## Other rules
-- Groups are numbered from 0, in order of their first items. Fewer than the limit are used if that
-  costs no more, as with identical items.
+- Groups are numbered from 0, in order of their first items. Some may go unused, as with identical
+  items, but of groupings that cost the same, it needn't be the one with the fewest.
+- A change that gains no more than rounding could isn't made. A distance under about 1e-323 of the
+  largest counts as 0.
 - The same input and seed give the same result.
 - An item may be joined to itself. Separating it from itself is a contradiction.
 - A hint that adds nothing is still recorded, so it holds if others are taken back. Taking one back
@@ -44,3 +60,5 @@
   call fails with `:gave_up`.
 - `next_question` may spend `search_limit` twice: on the grouping, and on finding an open pair.
 - A table of distances has to be symmetric and have zeros on its diagonal, to one part in a million.
+  That part is of the pair's own distance, so 0 doesn't match 1e-16, and for the diagonal, of the
+  largest.

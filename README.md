@@ -60,8 +60,9 @@ groups that it's separate from, and a group that it has to itself. The other ite
 in the likeliest confirmed group.
 
 Memory and time grow with the square of the number of items. With ten groups, a call to `group` or
-`next_question` took about 0.2 s for 2,000 items, and 6 to 18 s for 10,000, whose distances take
-400 MB. The time is roughly in proportion to `starts`, which is 8 by default.
+`next_question` took about 0.2 s for 2,000 items, and 6 to 27 s for 10,000, whose distances take
+400 MB. The time is roughly in proportion to `starts`, which is 8 by default. More groups and more
+separations add to it, and a search that reaches the default limit took another 1 to 30 s.
 
 ## What's proved
 These cover the calls that return or fail. That no call panics or runs forever is only tested, and
@@ -69,7 +70,8 @@ so is that a search doesn't end in `:gave_up` when it needn't.
 - The accepted hints never contradict each other, and a refused hint changes nothing.
 - `relation` says together or apart exactly when every grouping that obeys the hints agrees.
 - Items of one confirmed group are together, and items of different ones are apart, in that sense.
-  Once there's a separation, some group is confirmed, and no item is apart from all of them.
+  Each has every item that's together with it. Once there's a separation, some group is confirmed,
+  and no item is apart from all of them.
 - `retract` removes just that hint's copies, returns whether there were any, and keeps the number of
   items.
 - After `:too_few_groups(items)`, no grouping within the limit obeys the hints, or even just the
@@ -80,7 +82,7 @@ so is that a search doesn't end in `:gave_up` when it needn't.
 - A placement is marked as forced exactly when more than one group is allowed, and moving that item
   alone to any other would break a hint. It's then `:joined` exactly when a hint joins it to another.
 - Groups are numbered from 0 in order of their first items. `groups()` lists each item once, in order
-  and under its own group.
+  and under its own group. It panics on a hand-built `Grouping` with a negative group.
 - `Contradiction.hints()` lists the chain's links, and no grouping obeys them all.
 - `Question.answer()` gives a hint that allows just the groupings which agree with the answer.
 
@@ -96,12 +98,13 @@ these checks, which panic otherwise.
 
 ## What's only tested
 Against slow models, on a few items:
-- A grouping or a question is found if there is one.
+- A grouping or a question is found if there is one. Even with hardly any search, `next_question`
+  doesn't give up on a grouping in which an item, with those joined to it, could move.
 - The question is about the least certain item that has an open pair with a confirmed group, or with
   the joined items that stand in for one, and names the closest item of the likeliest such group. If
   only other pairs are open, it's only tested that one of those is asked.
 - A contradiction's chain is a shortest one, and confirmed groups only grow as hints are added.
 - No move or swap improves a result, and one more start never makes it worse.
 
-By examples: that each start and the seed count, giving up, reading distances, the messages, and how
-good the groupings and questions are.
+By examples: that each start and the seed count, giving up, reading distances, the messages, how
+good the groupings and questions are, and that large sets of joined items don't slow it down.
