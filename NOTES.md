@@ -59,6 +59,7 @@
   confirmed group, it asks about an item that could move between any two groups. If there's none, the
   call fails with `:gave_up`.
 - `next_question` may spend `search_limit` twice: on the grouping, and on finding an open pair.
-- A table of distances has to be symmetric and have zeros on its diagonal, to one part in a million.
-  That part is of the pair's own distance, so 0 doesn't match 1e-16, and for the diagonal, of the
-  largest.
+- A table's largest distance is taken from both halves, and not from the diagonal. If no distance is
+  above 0, there's no slack.
+- Of a table's two entries for a pair, the one below the diagonal is used. The millionth of its own
+  distance by which they may differ is of the one above.

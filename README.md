@@ -34,7 +34,7 @@ demo/main.stet is a longer session.
 
 | Call | What it does |
 |-|-|
-| `Distances.by(count, measure)`, `Distances.of_rows(rows)` | Takes distances from a function or a square table. They have to be finite and not negative, or it fails with `BadDistances`. |
+| `Distances.by(count, measure)`, `Distances.of_rows(rows)` | Takes distances from a function or a square table. They have to be finite and, but for the slack below, not negative, or it fails with `BadDistances`. |
 | `Hints.new(count)`, `Hints.of(count, list)` | Starts a set of hints. To resume a session, save `hints.given` and pass it to `of`. |
 | `hints.add(hint)` | Records `:join(a, b)` or `:separate(a, b)`. It fails with `NoSuchItem`, or with a `Contradiction`, whose `chain` has the items and whose `hints()` are the links. |
 | `hints.retract(hint)` | Takes back a hint, such as the wrong link of a chain. |
@@ -49,6 +49,16 @@ contradiction, but may fail with `NotFound`:
 - `:gave_up`: the search reached its limit, so there may or may not be an answer.
 
 Both take `Options { seed, starts, search_limit }` as a last argument.
+
+## Distances that are off by rounding
+The *slack* is one millionth of the largest finite distance, and never more than 0.000001.
+- In both `by` and `of_rows`, a distance that's below zero by no more than the slack counts as 0.
+- A table's two entries for a pair, with such negatives taken as 0, may differ by the slack, or by one
+  millionth of the pair's own distance if that's more.
+- A table's diagonal has to be 0, to within one millionth of the largest distance.
+
+Anything else is refused, and the error names a row, item or pair that's at fault. `by` calls its
+measure at most once for a pair.
 
 ## How it decides
 Joined items move as one. From several first guesses, it moves and swaps items for as long as that
@@ -98,6 +108,7 @@ these checks, which panic otherwise.
 
 ## What's only tested
 Against slow models, on a few items:
+- Distances are refused exactly when they break the rules above, and the error names a fault.
 - A grouping or a question is found if there is one. Even with hardly any search, `next_question`
   doesn't give up on a grouping in which an item, with those joined to it, could move.
 - The question is about the least certain item that has an open pair with a confirmed group, or with
@@ -106,5 +117,5 @@ Against slow models, on a few items:
 - A contradiction's chain is a shortest one, and confirmed groups only grow as hints are added.
 - No move or swap improves a result, and one more start never makes it worse.
 
-By examples: that each start and the seed count, giving up, reading distances, the messages, how
+By examples: that each start and the seed count, giving up, rows of the wrong size, the messages, how
 good the groupings and questions are, and that large sets of joined items don't slow it down.

@@ -21,8 +21,14 @@ BadDistances is Shown {
   }
 }
 
-// Calls `measure` once for each pair, with the lower item first. The distances needn't obey the
-// triangle inequality.
+// How far off a distance can be by rounding, even in an F32.
+const rounding = 1e-6
+
+// Without this limit, one huge distance would excuse real faults among the small ones.
+const max_slack = 0.000001
+
+// Calls `measure` at most once for each pair, with the lower item first. The distances needn't obey
+// the triangle inequality.
 pub fn Distances.by(item_count: Size, measure: fn(Int, Int) -> F64) -> Distances
     fails BadDistances {
   var triangle = List<F64>(), largest = 0.0
@@ -30,31 +36,34 @@ pub fn Distances.by(item_count: Size, measure: fn(Int, Int) -> F64) -> Distances
   for b in 0..item_count {
     for a in 0..b {
       distance = measure(a, b)
-      if not is_distance(distance) { fail BadDistances.not_a_distance(a, b) }
+
+      // The slack isn't known yet, so this only stops at what no slack could excuse.
+      if not is_distance(distance, max_slack) { fail BadDistances.not_a_distance(a, b) }
       triangle.push(distance)
       if distance > largest { largest = distance }
     }
   }
 
-  if largest > 0.0 {
-    for edit distance in triangle { distance /= largest }
+  slack = slack_for(largest)
+  for b in 0..item_count {
+    for a, edit distance in triangle[row_start(b)..row_start(b) + b] {
+      if not is_distance(distance, slack) { fail BadDistances.not_a_distance(a, b) }
+      if largest > 0.0 { distance = at_least_zero(distance) / largest }
+    }
   }
 
   Distances { item_count, triangle }
 }
 
-// A table whose halves were worked out separately can differ by rounding, even in an F32.
-const rounding = 1e-6
-
 // Reads a square table. One that isn't symmetric, or doesn't have zeros on its diagonal, is more
 // likely to hold coordinates or similarities, which would give a wrong grouping and no error.
 pub fn Distances.of_rows(rows: [List<F64>]) -> Distances fails BadDistances {
-  var largest = 0.0
+  largest = largest_distance(rows)
+  slack = slack_for(largest)
   for a, row in rows {
     if row.size != rows.size { fail BadDistances.wrong_row_size(a) }
     for b, distance in row {
-      if a != b and not is_distance(distance) { fail BadDistances.not_a_distance(a, b) }
-      if a != b and distance > largest { largest = distance }
+      if a != b and not is_distance(distance, slack) { fail BadDistances.not_a_distance(a, b) }
     }
   }
 
@@ -64,11 +73,25 @@ pub fn Distances.of_rows(rows: [List<F64>]) -> Distances fails BadDistances {
     }
 
     for b in a + 1..row.size {
-      if (row[b] - rows[b][a]).abs() > row[b] * rounding { fail BadDistances.not_symmetric(a, b) }
+      gap = (at_least_zero(row[b]) - at_least_zero(rows[b][a])).abs()
+      if gap > slack and gap > row[b] * rounding { fail BadDistances.not_symmetric(a, b) }
     }
   }
 
-  Distances.by(rows.size, (a, b) => rows[b][a])
+  // `by` isn't shown the negatives, since one half of the table may have less slack than the whole.
+  Distances.by(rows.size, (a, b) => at_least_zero(rows[b][a]))
+}
+
+// The largest finite entry that's off the diagonal, or 0 if none is positive.
+fn largest_distance(rows: [List<F64>]) -> F64 {
+  var largest = 0.0
+  for a, row in rows {
+    for b, distance in row {
+      if distance > largest and a != b and distance.is_finite() { largest = distance }
+    }
+  }
+
+  largest
 }
 
 internal fn Distances.between(self, a: Int, b: Int) -> F64 {
@@ -80,6 +103,13 @@ internal fn Distances.to_earlier(self, item: Int) -> [F64] {
   @triangle[row_start(item)..row_start(item) + item]
 }
 
-fn is_distance(number: F64) -> Bool { number.is_finite() and number >= 0.0 }
+// How far a distance may be below zero, or a table's two entries for any pair from each other.
+fn slack_for(largest: F64) -> F64 { min(largest * rounding, max_slack) }
+
+fn is_distance(number: F64, slack: F64) -> Bool { number.is_finite() and number >= -slack }
+
+fn at_least_zero(distance: F64) -> F64 {
+  if distance < 0.0 { 0.0 } else { distance }
+}
 
 fn row_start(item: Int) -> Int { item * (item - 1) / 2 }

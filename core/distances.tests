@@ -50,6 +50,25 @@ test "a table may be off by one part in a million, and no more" {
   ]) fails :not_zero_to_itself(1)
 }
 
+test "a table's slack comes from both of its halves" {
+  distances = Distances.of_rows([[0.0, 0.0, 0.5], [-5e-7, 0.0, 0.1], [0.4999999, 0.1, 0.0]])
+  expect distances.between(0, 1) == 0.0
+}
+
+test "an infinite distance gives no slack, and nor does a table of duplicates alone" {
+  far = F64.infinity()
+  expect Distances.of_rows([
+    [0.0, -9e-7, far],
+    [0.0, 0.0, 0.5],
+    [far, 0.5, 0.0],
+  ]) fails :not_a_distance(0, 1)
+  expect Distances.of_rows([[0.0, -1e-16], [-1e-16, 0.0]]) fails :not_a_distance(0, 1)
+}
+
+test "a short row is blamed, and not the rounding that comes before it" {
+  expect Distances.of_rows([[0.0, -1e-16, 0.0], [0.0], [0.0, 1.0, 0.0]]) fails :wrong_row_size(1)
+}
+
 // The rest of this file holds drawn tables to the rules as README.md gives them.
 
 // Up to four items on a line, often duplicates, in a unit that's anywhere from tiny to huge.
