@@ -8,9 +8,35 @@ test "a placement says how it was forced" {
   expect grouping.placements == [:joined, :joined, :kept_out, :kept_out, :free, :free]
 }
 
-test "a separation forces nothing while another group is open" {
-  grouping = hinted.group(line([0, 1]), Hints.of(2, [:separate(0, 1)]), each(3, Int.max_value()))
-  expect grouping.placements == [:free, :free]
+test "a spare group doesn't free an item that's alone" {
+  grouping = hinted.group(line([0, 1]), Hints.of(2, [:separate(0, 1)]), each(2, 3, Int.max_value()))
+  expect grouping.placements == [:kept_out, :kept_out]
+}
+
+test "an item that's alone can be kept out by a joined pair" {
+  grouping = hinted.group(line([0, 1, 2]), Hints.of(3, [:join(0, 1), :separate(1, 2)]), 5)
+  expect grouping.groups() == [[0, 1], [2]]
+  expect grouping.placements == [:joined, :joined, :kept_out]
+}
+
+test "an item that's alone is free if it could go with another" {
+  grouping = hinted.group(line([0, 10, 20]), Hints.of(3, [:separate(0, 1), :separate(0, 2)]), 4)
+  expect grouping.groups() == [[0], [1], [2]]
+  expect grouping.placements == [:kept_out, :free, :free]
+}
+
+test "an item that has company is free to leave for a spare group" {
+  grouping = hinted.group(
+    line([0, 0, 9]),
+    Hints.of(3, [:separate(0, 2), :separate(1, 2)]),
+    each(3, Int.max_value()),
+  )
+  expect grouping.groups() == [[0, 1], [2]]
+  expect grouping.placements == [:free, :free, :kept_out]
+}
+
+test "with one item, it isn't the hints that decide" {
+  expect hinted.group(line([0]), Hints.new(1), 3).placements == [:free]
 }
 
 test "with one group, it isn't the hints that decide" {
