@@ -101,7 +101,7 @@ pub spec fn exists(hints: Hints, max_groups: Int) -> Bool {
   any group_of: List<Int> { is_allowed(group_of, hints, max_groups) }
 }
 
-// An item is marked as forced just if the hints leave it nowhere else to go.
+// An item is marked as forced just if the hints alone stop every move of it that counts.
 pub spec fn is_marked(grouping: Grouping, hints: Hints, max_groups: Int) -> Bool {
   grouping.placements.size == grouping.group_of.size and every item, mark in grouping.placements {
     mark.is_forced() == placement.is_stuck(item, grouping.group_of, hints.given, max_groups)

@@ -12,11 +12,22 @@ pub type Placement =
 
 pub fn Placement.is_forced(self) -> Bool { self is not :free }
 
-// Whether there are other groups, and moving just this item to any of them would break a hint.
-pub spec fn is_stuck(item: Int, group_of: [Int], hints: [Hint], max_groups: Int) -> Bool {
-  0 <= item < group_of.size and max_groups > 1 and every group in 0..max_groups {
-    group == group_of[item] or not obeys_all(group_of.with_item_at(item, group), hints)
+// Whether putting the item in this group would change which items are together. It wouldn't if the
+// group is its own, or if it's alone and the group is empty.
+spec fn move_counts(item: Int, group: Int, group_of: [Int]) -> Bool {
+  0 <= item < group_of.size and any other in 0..group_of.size {
+    other != item and (group_of[other] == group_of[item]) != (group_of[other] == group)
   }
+}
+
+// Whether the item has a move that counts, and every such move would break a hint.
+pub spec fn is_stuck(item: Int, group_of: [Int], hints: [Hint], max_groups: Int) -> Bool {
+  (any group in 0..max_groups { move_counts(item, group, group_of) })
+    and every group in 0..max_groups {
+      if move_counts(item, group, group_of) {
+        not obeys_all(group_of.with_item_at(item, group), hints)
+      }
+    }
 }
 
 // An item is marked as forced just if it's stuck, and as joined just if a join is a reason for
@@ -40,6 +51,7 @@ pub spec fn Placement.describes(
 
 pub fn mark(group_of: [Int], hints: [Hint], max_groups: Int) -> List<Placement> {
   proved require obeys_all(group_of, hints)
+  proved require every group in group_of { 0 <= group < max_groups }
   claim result.size == group_of.size
   claim every item, mark in result { mark.describes(item, group_of, hints, max_groups) }
 
@@ -73,6 +85,7 @@ pub fn mark(group_of: [Int], hints: [Hint], max_groups: Int) -> List<Placement> 
 // Decides from the hints that name the item.
 fn placement_of(item: Int, group_of: [Int], own: [Hint], max_groups: Int) -> Placement {
   proved require 0 <= item < group_of.size, obeys_all(group_of, own)
+  proved require every group in group_of { 0 <= group < max_groups }
   proved require every hint in own { names(hint, item) }
   claim result.describes(item, group_of, own, max_groups)
 

@@ -43,17 +43,24 @@ test "with one group, it isn't the hints that decide" {
   expect hinted.group(line([0, 1]), Hints.of(2, [:join(0, 1)]), 1).placements == [:free, :free]
 }
 
-test "an item is forced just when every move of it breaks a hint" (case: Case) {
-  hints = case.hints()
-  if case.max_groups == 1 or model.groupings(hints.given, case.max_groups).is_empty() { return }
-  grouping = hinted.group(case.distances(), hints, case.max_groups)
-  for item in 0..model.item_count {
-    var moved = copy grouping.group_of, places = 0
-    for group in 0..case.max_groups {
-      moved[item] = group
-      if model.is_obeyed(moved, hints.given) { places += 1 }
-    }
+// Whether two groupings have the same items together, leaving one item aside.
+fn agree_without(item: Int, first: [Int], second: [Int]) -> Bool {
+  others = model.items.filter(other => other != item)
+  others.all(a => others.all(b => (first[a] == first[b]) == (second[a] == second[b])))
+}
 
-    expect grouping.placements[item].is_forced() == (places == 1)
+test "an item is forced just when hints stop every move of it that changes the grouping" (
+  case: Case,
+) {
+  hints = case.hints()
+  if model.groupings(hints.given, case.max_groups).is_empty() { return }
+  grouping = hinted.group(case.distances(), hints, case.max_groups)
+
+  // The model has each grouping once, so none of these is the same one under other numbers.
+  others = model.groupings([], case.max_groups).filter(other => other != grouping.group_of)
+  for item in model.items {
+    moves = others.filter(other => agree_without(item, other, grouping.group_of))
+    is_stuck = not moves.is_empty() and not moves.any(moved => model.is_obeyed(moved, hints.given))
+    expect grouping.placements[item].is_forced() == is_stuck
   }
 }
