@@ -14,9 +14,6 @@
   other groups count too. So of 0, 1, 2, 50, 51, 98, 99 and 100, with the ends confirmed and three
   groups, 50 and 51 have a clear group of their own and are asked about last. Counting only confirmed
   groups would ask about them first, and ignore doubt between unconfirmed ones.
-- **When is a placement forced?** Here, when moving that item alone to any other group would break a
-  hint. That's about the returned grouping, and not about every grouping that there could be. A move
-  to an empty group counts, so two separated items are `:free` under a limit of three.
 - **How often may the search give up?** Here, many separations with few joins can make it. A session
   on 100 items in 8 groups, with 1,700 separations, ended in `:gave_up` where none would be more
   useful. Rarely, an answer leaves hints for which `group` gives up too, though a grouping exists.
@@ -34,7 +31,8 @@
 5. I'm never asked what my earlier answers already settle, and whichever way I answer, a grouping
    still exists.
 6. Confirmed groups really are separate from each other, by my own hints.
-7. A placement is marked as forced exactly when my hints leave that item nowhere else to go.
+7. A placement is marked as forced exactly when my hints alone stop every move of that item that would
+   change the grouping: it has at least one such move, and each breaks a hint.
 8. I'm only told that my hints need more groups when they do, and that there's nothing left to ask
    when every pair is settled.
 
@@ -43,6 +41,8 @@
   items, but of groupings that cost the same, it needn't be the one with the fewest.
 - A change that gains no more than rounding could isn't made. A distance under about 1e-323 of the
   largest counts as 0.
+- A mark is about moving one item in the returned grouping, and not about every grouping that there
+  could be.
 - The same input and seed give the same result.
 - An item may be joined to itself. Separating it from itself is a contradiction.
 - A hint that adds nothing is still recorded, so it holds if others are taken back. Taking one back

@@ -40,7 +40,7 @@ demo/main.stet is a longer session.
 | `hints.retract(hint)` | Takes back a hint, such as the wrong link of a chain. |
 | `hints.relation(a, b)` | `:together`, `:apart` or `:unknown`, going by the hints alone. |
 | `hints.confirmed_groups()` | The groups that hints keep separate from each other. |
-| `group(distances, hints, max_groups)` | Returns each item's group, and its placement: `:free`, `:joined` to another item, or `:kept_out` of every other group. |
+| `group(distances, hints, max_groups)` | Returns each item's group, and its placement: `:free`, `:joined` to another item, or `:kept_out` of every other group that it could move to. |
 | `next_question(distances, hints, max_groups)` | Returns a pair to ask about, or none once every pair is settled. |
 
 The last two need distances and hints for the same number of items. They never fail with a
@@ -49,6 +49,10 @@ contradiction, but may fail with `NotFound`:
 - `:gave_up`: the search reached its limit, so there may or may not be an answer.
 
 Both take `Options { seed, starts, search_limit }` as a last argument.
+
+A placement is forced, and so not `:free`, when the item has at least one move that counts, and every
+such move breaks a hint. A move counts only if it changes which items are together. So moving an item
+that's alone into an empty group doesn't count, and moving one that has company there does.
 
 ## Distances that are off by rounding
 The *slack* is one millionth of the largest finite distance, and never more than 0.000001.
@@ -89,8 +93,9 @@ so is that a search doesn't end in `:gave_up` when it needn't.
 - If more groups are confirmed than allowed, `group` and `next_question` fail with `:too_few_groups`.
 - `next_question` returns none only when all the groupings that obey the hints and the limit agree
   about every pair.
-- A placement is marked as forced exactly when more than one group is allowed, and moving that item
-  alone to any other would break a hint. It's then `:joined` exactly when a hint joins it to another.
+- A placement is marked as forced exactly when the item has a move within the limit that would change
+  which items are together, and every such move breaks a hint. It's then `:joined` if a hint joins it
+  to another item, and otherwise `:kept_out`.
 - Groups are numbered from 0 in order of their first items. `groups()` lists each item once, in order
   and under its own group. It panics on a hand-built `Grouping` with a negative group.
 - `Contradiction.hints()` lists the chain's links, and no grouping obeys them all.

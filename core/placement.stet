@@ -3,11 +3,13 @@
 import ./hint { Hint, obeys_all }
 
 pub type Placement =
-  // The item could move to another group without breaking a hint, or only one group is allowed.
+  // The item could move without breaking a hint, in a way that changes which items are together. Or
+  // it has no such move to make, as it's the only item, or only one group is allowed.
   | free
   // A hint joins it to another item, which it can't leave.
   | joined
-  // Every other group has an item that a hint separates it from.
+  // Every other group has an item that a hint separates it from. For an item that's alone, an empty
+  // group doesn't count.
   | kept_out
 
 pub fn Placement.is_forced(self) -> Bool { self is not :free }
@@ -72,36 +74,91 @@ pub fn mark(group_of: [Int], hints: [Hint], max_groups: Int) -> List<Placement> 
     about[b].push(hint)
   }
 
+  sizes = group_sizes(group_of)
   var placements = List<Placement>()
   for item, own in about {
     invariant placements.size == item
 
-    placements.push(placement_of(item, group_of, own, max_groups))
+    placements.push(placement_of(item, group_of, sizes, own, max_groups))
   }
 
   placements
 }
 
+// How many items are in each group that has any.
+fn group_sizes(group_of: [Int]) -> Map<Int, Int> {
+  claim are_sizes(result, group_of)
+
+  var sizes = Map<Int, Int>()
+  for item, group in group_of {
+    invariant are_sizes(sizes, group_of[..item])
+
+    sizes.increment(group)
+  }
+
+  sizes
+}
+
+spec fn are_sizes(sizes: Map<Int, Int>, group_of: [Int]) -> Bool {
+  (every group in group_of { sizes.has(group) })
+    and every group, size in sizes { size > 0 and size == group_of.count(other => other == group) }
+}
+
 // Decides from the hints that name the item.
-fn placement_of(item: Int, group_of: [Int], own: [Hint], max_groups: Int) -> Placement {
-  proved require 0 <= item < group_of.size, obeys_all(group_of, own)
+fn placement_of(
+  item: Int,
+  group_of: [Int],
+  sizes: Map<Int, Int>,
+  own: [Hint],
+  max_groups: Int,
+) -> Placement {
+  proved require 0 <= item < group_of.size, obeys_all(group_of, own), are_sizes(sizes, group_of)
   proved require every group in group_of { 0 <= group < max_groups }
   proved require every hint in own { names(hint, item) }
   claim result.describes(item, group_of, own, max_groups)
 
-  if max_groups <= 1 { return :free }
+  if max_groups <= 1 or group_of.size == 1 { return :free }
+  proof has_a_move(item, group_of, max_groups)
   if own.any(hint => hint is :join(a, b) and a != b) { return :joined }
 
   // The only joins left are of the item to itself, which bar nothing but its own group.
   barred = Set.of(own.map(hint => group_of[partner(hint, item)]))
+
+  // An item that's alone only changes the grouping by going to a group that's in use.
+  if sizes.get(group_of[item]) == 1 {
+    prove every other, group in group_of { other == item or group != group_of[item] }
+    for group, _ in sizes {
+      if group != group_of[item] and not barred.has(group) {
+        prove group_of.has(group)
+        prove move_counts(item, group, group_of)
+        prove obeys_all(group_of.with_item_at(item, group), own)
+        return :free
+      }
+    }
+
+    return :kept_out
+  }
+
   for group in 0..max_groups {
     if group != group_of[item] and not barred.has(group) {
+      prove move_counts(item, group, group_of)
       prove obeys_all(group_of.with_item_at(item, group), own)
       return :free
     }
   }
 
   :kept_out
+}
+
+// Any other item can be left, if it's in the same group, or else gone to.
+proof fn has_a_move(item: Int, group_of: [Int], max_groups: Int) {
+  require 0 <= item < group_of.size, group_of.size > 1, max_groups > 1
+  require every group in group_of { 0 <= group < max_groups }
+  claim any group in 0..max_groups { move_counts(item, group, group_of) }
+
+  theirs = group_of[if item == 0 { 1 } else { 0 }]
+  elsewhere = if theirs == 0 { 1 } else { 0 }
+  prove move_counts(item, if theirs == group_of[item] { elsewhere } else { theirs }, group_of)
 }
 
 fn partner(hint: Hint, item: Int) -> Int {
