@@ -1,25 +1,9 @@
 # Notes
 
 ## Open questions about the spec
-- **How many groups?** The spec doesn't say, but without a limit a grouping could never be hard to
-  find. So the caller gives the most groups that there may be. More groups nearly always cost less,
-  so all of them tend to be used: with a limit of 100, seven items get a group each. The alternative
-  is a price for each group.
-- **Are hints that need more groups than that a contradiction?** Here they aren't, since they agree
-  with each other, and a higher limit would meet them. They're accepted, and grouping them fails.
-- **Does the limit help to settle a question?** Here it does. With two groups, "A isn't with B" and
-  "B isn't with C" put A with C, so that isn't asked. A higher limit gets it asked, but splits the
-  grouping further too.
-- **Is an item's doubt about the confirmed groups alone?** The spec says "among them", but here the
-  other groups count too. So of 0, 1, 2, 50, 51, 98, 99 and 100, with the ends confirmed and three
-  groups, 50 and 51 have a clear group of their own and are asked about last. Counting only confirmed
-  groups would ask about them first, and ignore doubt between unconfirmed ones.
-- **How often may the search give up?** Here, many separations with few joins can make it. A session
-  on 100 items in 8 groups, with 1,700 separations, ended in `:gave_up` where none would be more
-  useful. Rarely, an answer leaves hints for which `group` gives up too, though a grouping exists.
-  Avoiding that would take keeping the grouping from one call to the next.
-- **Should hints have a JSON form?** Here they don't, so a caller saves them as `Bytes`, or in a type
-  of its own. Adding one would make the cases' names a saved format.
+- **Should a collection of nothing but duplicates get any slack?** Its largest distance is 0, or is
+  itself a rounding error, so it gets next to none. Two items that are -2.2e-16 apart, with no third,
+  are refused. Accepting them would take a least slack that doesn't depend on the distances.
 
 ## Rules that must always hold
 1. A grouping that I get obeys every hint that I gave, and has no more groups than I allowed.
@@ -37,6 +21,14 @@
    when every pair is settled.
 
 ## Other rules
+- The caller gives the most groups that there may be, and all of them may be used.
+- Hints that need more groups than that aren't a contradiction. They're accepted, and grouping them
+  fails.
+- The limit helps to settle a question. With two groups, "A isn't with B" and "B isn't with C" put A
+  with C, so that isn't asked.
+- An item's doubt counts unconfirmed groups too.
+- The search may give up though an answer exists, even on hints that came from its own questions.
+- Hints have no JSON form.
 - Groups are numbered from 0, in order of their first items. Some may go unused, as with identical
   items, but of groupings that cost the same, it needn't be the one with the fewest.
 - A change that gains no more than rounding could isn't made. A distance under about 1e-323 of the
@@ -59,7 +51,6 @@
   confirmed group, it asks about an item that could move between any two groups. If there's none, the
   call fails with `:gave_up`.
 - `next_question` may spend `search_limit` twice: on the grouping, and on finding an open pair.
-- A table's largest distance is taken from both halves, and not from the diagonal. If no distance is
-  above 0, there's no slack.
+- A table's largest distance is taken from both halves, and not from the diagonal.
 - Of a table's two entries for a pair, the one below the diagonal is used. The millionth of its own
   distance by which they may differ is of the one above.

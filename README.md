@@ -48,6 +48,9 @@ contradiction, but may fail with `NotFound`:
 - `:too_few_groups(items)`: it's certain that the hints about these items need more groups.
 - `:gave_up`: the search reached its limit, so there may or may not be an answer.
 
+With many separations and few joins, a run of questions can end in `:gave_up`. Your hints are intact,
+and `group` is then still worth calling, though it may give up too.
+
 Both take `Options { seed, starts, search_limit }` as a last argument.
 
 A placement is forced, and so not `:free`, when the item has at least one move that counts, and every
