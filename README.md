@@ -35,7 +35,7 @@ demo/main.stet is a longer session.
 | Call | What it does |
 |-|-|
 | `Distances.by(count, measure)`, `Distances.of_rows(rows)` | Takes distances from a function or a square table. They have to be finite and, but for the slack below, not negative, or it fails with `BadDistances`. |
-| `Hints.new(count)`, `Hints.of(count, list)` | Starts a set of hints. To resume a session, save `hints.given` and pass it to `of`. |
+| `Hints.new(count)`, `Hints.of(count, list)` | Starts a set of hints. `of` also resumes a saved session, as shown below. |
 | `hints.add(hint)` | Records `:join(a, b)` or `:separate(a, b)`. It fails with `NoSuchItem`, or with a `Contradiction`, whose `chain` has the items and whose `hints()` are the links. |
 | `hints.retract(hint)` | Takes back a hint, such as the wrong link of a chain. |
 | `hints.relation(a, b)` | `:together`, `:apart` or `:unknown`, going by the hints alone. |
@@ -66,6 +66,36 @@ The *slack* is one millionth of the largest finite distance, and never more than
 
 Anything else is refused, and the error names a row, item or pair that's at fault. `by` calls its
 measure at most once for a pair.
+
+## Saving hints
+Hints have no JSON or `Bytes` form. Save the number of items, and copy `hints.given` into a type of
+your own. Keep its order, since the confirmed groups depend on it. To load them, pass both to
+`Hints.of`.
+
+```stet
+import curate/hinted { Hint, Hints }
+import json { Json }
+
+data SavedHint { a: Int, b: Int, is_join: Bool }
+data Session { item_count: Size, hints: List<SavedHint> }
+Session is Json
+
+fn save(hints: Hints) -> Text {
+  saved = hints.given.map(hint => match hint {
+    :join(a, b) => SavedHint { a, b, is_join: true }
+    :separate(a, b) => SavedHint { a, b, is_join: false }
+  })
+
+  json.encode(Session { item_count: hints.item_count(), hints: saved })
+}
+
+fn load(text: Str) -> Hints {
+  session = json.decode<Session>(text)
+  Hints.of(session.item_count, session.hints.map(saved => {
+    if saved.is_join { Hint.join(saved.a, saved.b) } else { Hint.separate(saved.a, saved.b) }
+  }))
+}
+```
 
 ## How it decides
 Joined items move as one. From several first guesses, it moves and swaps items for as long as that
@@ -124,6 +154,8 @@ Against slow models, on a few items:
   only other pairs are open, it's only tested that one of those is asked.
 - A contradiction's chain is a shortest one, and confirmed groups only grow as hints are added.
 - No move or swap improves a result, and one more start never makes it worse.
+
+On drawn hints: saving and loading them as above gives the same hints and confirmed groups.
 
 By examples: that each start and the seed count, giving up, rows of the wrong size, the messages, how
 good the groupings and questions are, and that large sets of joined items don't slow it down.
