@@ -90,11 +90,7 @@ fn group_sizes(group_of: [Int]) -> Map<Int, Int> {
   claim are_sizes(result, group_of)
 
   var sizes = Map<Int, Int>()
-  for item, group in group_of {
-    invariant are_sizes(sizes, group_of[..item])
-
-    sizes.increment(group)
-  }
+  for group in group_of { sizes.increment(group) }
 
   sizes
 }
