@@ -19,6 +19,8 @@
    change the grouping: it has at least one such move, and each breaks a hint.
 8. I'm only told that my hints need more groups when they do, and that there's nothing left to ask
    when every pair is settled.
+9. My distances are never refused for an error within the slack, and ones that are really negative,
+   lopsided or not finite always are.
 
 ## Other rules
 - The caller gives the most groups that there may be, and all of them may be used.
