@@ -1,9 +1,7 @@
 # Notes
 
 ## Open questions about the spec
-- **Should a collection of nothing but duplicates get any slack?** Its largest distance is 0, or is
-  itself a rounding error, so it gets next to none. Two items that are -2.2e-16 apart, with no third,
-  are refused. Accepting them would take a least slack that doesn't depend on the distances.
+None.
 
 ## Rules that must always hold
 1. A grouping that I get obeys every hint that I gave, and has no more groups than I allowed.
@@ -21,9 +19,19 @@
    when every pair is settled.
 9. My distances are never refused for an error within the slack, and ones that are really negative,
    lopsided or not finite always are.
+10. With a range of limits, the grouping that I get is the one of the lowest limit that scores best,
+    within 0.000000001, and the report is true of every limit tried.
+11. The package's choice of a limit never counts as something that I said. It settles no question and
+    forces no placement, and every rule above holds with my highest limit as the limit.
 
 ## Other rules
-- The caller gives the most groups that there may be, and all of them may be used.
+- The caller gives the most groups that there may be, and all of them may be used. Or the caller gives
+  a range, with 1 ≤ lowest ≤ highest, and the package chooses a limit by the mean silhouette.
+- A range's limits are tried in rising order, each just as if it were the single limit, so each has the
+  whole `search_limit`. Only the lowest may be above the number of sets of joined items.
+- A limit that gives no grouping doesn't stop the others. If none gives one, the call fails as the last
+  one tried did.
+- With a range, a question's doubt and likeliness are weighed in the chosen grouping.
 - Hints that need more groups than that aren't a contradiction. They're accepted, and grouping them
   fails.
 - The limit helps to settle a question. With two groups, "A isn't with B" and "B isn't with C" put A
@@ -52,7 +60,10 @@
 - A pair is passed over if the search can't tell whether it's settled. If that leaves no pair with a
   confirmed group, it asks about an item that could move between any two groups. If there's none, the
   call fails with `:gave_up`.
-- `next_question` may spend `search_limit` twice: on the grouping, and on finding an open pair.
+- `next_question` may spend `search_limit` twice: on the grouping, and on finding an open pair. With a
+  range, it may spend it once for each limit tried, and once on the pair.
+- There's no least slack. A collection of nothing but duplicates has a largest distance of about 0, so
+  it gets next to none.
 - A table's largest distance is taken from both halves, and not from the diagonal.
 - Of a table's two entries for a pair, the one below the diagonal is used. The millionth of its own
   distance by which they may differ is of the one above.

@@ -67,6 +67,9 @@ The *slack* is one millionth of the largest finite distance, and never more than
 Anything else is refused, and the error names a row, item or pair that's at fault. `by` calls its
 measure at most once for a pair.
 
+There's no least slack, so a collection of nothing but duplicates gets next to none. Two items that are
+-2.2e-16 apart, with no third, are refused.
+
 ## Saving hints
 Hints have no JSON or `Bytes` form. Save the number of items, and copy `hints.given` into a type of
 your own. Keep its order, since the confirmed groups depend on it. To load them, pass both to
