@@ -106,6 +106,9 @@ pub fn Layout.of(problem: Problem, take group_of: List<Int>) -> Layout {
 
 pub fn Layout.cost(self) -> F64 { @tallies.sum(tally => tally.cost()) }
 
+// This counts empty groups too.
+pub fn Layout.group_count(self) -> Size { @tallies.size }
+
 pub fn Layout.group_of_item(self, problem: Problem, item: Int) -> Int {
   @group_of[problem.bundles.of_item[item]]
 }
@@ -115,6 +118,13 @@ pub fn Layout.mean_distance(self, problem: Problem, bundle: Int, group: Int) -> 
   (items, size) = (problem.bundles.members[bundle][..], @tallies[group].size)
   if size == 0 or (group == @group_of[bundle] and size == items.size) { return none }
   @sum_to(group, items) / F64(items.size * size)
+}
+
+// The mean distance from an item, which is in the group `own`, to the other items of a group. It's
+// none if there aren't any.
+pub fn Layout.mean_to_others(self, item: Int, own: Int, group: Int) -> F64? {
+  others = @tallies[group].size - (if group == own { 1 } else { 0 })
+  if others == 0 { none } else { @to_group[group][item] / F64(others) }
 }
 
 // Groups that cost the same are left out, so that a huge one can't hide a gain among the others.
