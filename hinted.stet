@@ -3,6 +3,7 @@
 
 pub module
 
+import ./core/choice
 import ./core/distances
 import ./core/group_limit
 import ./core/grouping
@@ -11,7 +12,9 @@ import ./core/hints { is_allowed }
 import ./core/links
 import ./core/placement
 import ./core/question
+import ./core/silhouette
 import ./core/solve
+import ./core/trial
 
 pub type Distances = distances.Distances
 pub type BadDistances = distances.BadDistances
@@ -24,6 +27,11 @@ pub type Grouping = grouping.Grouping
 pub type Placement = placement.Placement
 pub type Question = question.Question
 pub type GroupLimit = solve.GroupLimit
+pub type GroupRange = choice.GroupRange
+pub type Choice = choice.Choice
+pub type Trial = trial.Trial
+pub type Outcome = trial.Outcome
+pub type Score = silhouette.Score
 pub type Options = solve.Options
 pub type NotFound = solve.NotFound
 
@@ -46,6 +54,19 @@ pub fn group(
   claim if hints.confirmed_groups().size > max_groups { fails NotFound(:too_few_groups(_)) }
 
   grouping.find(distances, hints, max_groups, options)
+}
+
+// Groups the items under each limit in a range, and chooses the lowest limit that scores best. That
+// choice isn't a hint, so placements are marked under the highest limit.
+pub fn group_in_range(
+  distances: Distances,
+  hints: Hints,
+  range: GroupRange,
+  options: Options = Options {},
+) -> Choice fails NotFound {
+  require distances.item_count == hints.item_count()
+
+  choice.find(distances, hints, range, options)
 }
 
 // Picks the item whose place is least certain, and an item of the confirmed group that it most

@@ -87,8 +87,7 @@ fn expect_best_question(
 test "the least certain item is asked about, even among ties" (case: Case, seed: Int) {
   hints = case.hints()
   if model.groupings(hints.given, case.max_groups).is_empty() { return }
-  rows = case.places.map(a => case.places.map(b => F64((a - b).abs())))
-  _ = expect_best_question(rows, hints, case.max_groups, Options { seed })
+  _ = expect_best_question(case.rows(), hints, case.max_groups, Options { seed })
 }
 
 test "the least certain item is asked about, at each turn of a session" {

@@ -49,6 +49,24 @@ pub fn cost(rows: [List<F64>], group_of: [Int]) -> F64 {
     .sum()
 }
 
+// Each item's silhouette.
+pub fn fits(rows: [List<F64>], group_of: [Int]) -> List<F64> {
+  List.filled_by(rows.size, item => {
+    company = items_in(group_of, group_of[item]).filter(other => other != item)
+    others = Set.of(group_of).keys().filter(group => group != group_of[item])
+    if company.is_empty() { return 0.0 }
+
+    a = mean_distance(rows, [item], company)
+    b = others.map(group => mean_distance(rows, [item], items_in(group_of, group))).min()
+      else return 0.0
+    if a == 0.0 and b == 0.0 { 0.0 } else { (b - a) / max(a, b) }
+  })
+}
+
+pub fn score(rows: [List<F64>], group_of: [Int]) -> F64 {
+  fits(rows, group_of).sum(fit => fit / F64(rows.size))
+}
+
 pub fn items_in(group_of: [Int], group: Int) -> List<Int> {
   List.filled_by(group_of.size, item => item).filter(item => group_of[item] == group)
 }

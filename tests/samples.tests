@@ -1,5 +1,5 @@
 // Inputs that several files of tests share.
-import hinted { Distances, Hint, Hints }
+import hinted { Distances, GroupRange, Hint, Hints }
 import random
 import ./model { Draw }
 
@@ -7,6 +7,16 @@ import ./model { Draw }
 pub fn line(places: [Int]) -> Distances {
   Distances.by(places.size, (a, b) => F64((places[a] - places[b]).abs()))
 }
+
+// Three pairs, of which the last is the farthest off.
+pub fn the_six() -> Distances { line([0, 1, 10, 12, 30, 33]) }
+
+// Separates the first items of those pairs from each other.
+pub fn three_apart() -> Hints {
+  Hints.of(6, [:separate(0, 2), :separate(0, 4), :separate(2, 4)])
+}
+
+pub fn limits(lowest: Int, highest: Int) -> GroupRange { GroupRange { lowest, highest } }
 
 // A table of the distances between points that are scattered over a square, in no clear groups.
 pub fn scattered(item_count: Size, edit rng: random.Rng) -> List<List<F64>> {
@@ -24,6 +34,8 @@ pub data Case {
 }
 
 pub fn Case.distances(self) -> Distances { line(@places.map(place => Int(place))) }
+
+pub fn Case.rows(self) -> List<List<F64>> { @places.map(a => @places.map(b => F64((a - b).abs()))) }
 
 // The hints that are drawn, less those that are refused.
 pub fn Case.hints(self) -> Hints {
