@@ -92,3 +92,16 @@ pub fn next_question(
 
   question.next(distances, hints, max_groups, options)
 }
+
+// Picks a question as `next_question` does, but weighs the items' places in the grouping that
+// `group_in_range` chooses. Only the hints and the highest limit decide what's settled.
+pub fn next_question_in_range(
+  distances: Distances,
+  hints: Hints,
+  range: GroupRange,
+  options: Options = Options {},
+) -> Question? fails NotFound {
+  require distances.item_count == hints.item_count()
+
+  question.next_in_range(distances, hints, range, options)
+}

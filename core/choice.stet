@@ -26,7 +26,14 @@ pub data Choice {
 }
 
 // The grouping that one limit gave. It leaves out the layout's sums, which take far more memory.
-pub data Candidate { limit: GroupLimit, group_of: List<Int>, score: Score, fits: List<F64> }
+pub data Candidate {
+  limit: GroupLimit,
+  // Each bundle's group, as the layout numbered them.
+  bundle_groups: List<Int>,
+  group_of: List<Int>,
+  score: Score,
+  fits: List<F64>,
+}
 
 pub fn find(distances: Distances, hints: Hints, range: GroupRange, options: Options) -> Choice
     fails NotFound {
@@ -82,7 +89,7 @@ fn try_limit(
 
   (layout, group_of) = grouping.arrange(distances, hints, bundles, limit, options)
   fits = silhouette.item_fits(bundles, layout)
-  Candidate { limit, group_of, score: silhouette.score(fits), fits }
+  Candidate { limit, bundle_groups: layout.group_of, group_of, score: silhouette.score(fits), fits }
 }
 
 // The groups are numbered from 0, and no number is skipped.

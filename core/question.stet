@@ -5,6 +5,7 @@
 // answers.
 
 import ./bundles { Bundles }
+import ./choice { GroupRange }
 import ./distances { Distances }
 import ./doubt
 import ./group_limit
@@ -70,8 +71,34 @@ pub fn next(
   bundles = Bundles.of(hints)
   solve.check_room(hints, bundles, max_groups)
   problem = Problem.new(distances, bundles, min(max_groups, bundles.count()))
-  layout = solve.best_layout(problem, options)
-  one = grouping.checked(grouping.item_groups(bundles, layout.group_of), hints, max_groups)
+  pick(problem, solve.best_layout(problem, options), hints, max_groups, options)
+}
+
+pub fn next_in_range(
+  distances: Distances,
+  hints: Hints,
+  range: GroupRange,
+  options: Options,
+) -> Question? fails NotFound {
+  bundles = Bundles.of(hints)
+  (chosen, _) = choice.try_each(distances, hints, bundles, range, options)
+
+  // The chosen limit mustn't settle anything, so the layout gets empty groups up to the highest.
+  problem = Problem.new(distances, bundles, min(range.highest, bundles.count()))
+  pick(problem, Layout.of(problem, chosen.bundle_groups), hints, range.highest, options)
+}
+
+// The layout decides which open pair is asked about, but not which pairs are open.
+fn pick(
+  problem: Problem,
+  layout: Layout,
+  hints: Hints,
+  max_groups: GroupLimit,
+  options: Options,
+) -> Question? fails NotFound {
+  proved require problem.is_for(hints, max_groups)
+
+  one = grouping.checked(grouping.item_groups(problem.bundles, layout.group_of), hints, max_groups)
   if max_groups == 1 { return none }
 
   (question, other_way) = try open_pair(problem, layout, hints, max_groups, options)
