@@ -4,6 +4,7 @@ import ./bundles { Bundles }
 import ./distances { Distances }
 import ./grouping { Grouping }
 import ./hints { Hints }
+import ./layout { Problem }
 import ./silhouette { Score }
 import ./solve { GroupLimit, NotFound, Options }
 import ./tangles { are_mutual }
@@ -37,7 +38,10 @@ pub data Candidate {
 
 pub fn find(distances: Distances, hints: Hints, range: GroupRange, options: Options) -> Choice
     fails NotFound {
-  (chosen, trials) = try_each(distances, hints, Bundles.of(hints), range, options)
+  bundles = Bundles.of(hints)
+  solve.check_room(hints, bundles, range.highest)
+  var problem = Problem.new(distances, bundles, min(range.highest, bundles.count()))
+  (chosen, trials) = try_each(edit problem, hints, range, options)
   Choice {
     grouping: grouping.marked(chosen.group_of, hints, range.highest),
     limit: chosen.limit,
@@ -49,18 +53,17 @@ pub fn find(distances: Distances, hints: Hints, range: GroupRange, options: Opti
 
 // Returns the chosen limit's grouping, and the report on all the limits.
 pub fn try_each(
-  distances: Distances,
+  edit problem: Problem,
   hints: Hints,
-  bundles: Bundles,
   range: GroupRange,
   options: Options,
 ) -> (Candidate, List<Trial>) fails NotFound {
-  proved require bundles.are_of(hints), are_mutual(bundles.rivals)
+  proved require problem.bundles.are_of(hints), are_mutual(problem.bundles.rivals)
 
-  last = max(range.lowest, min(range.highest, bundles.count()))
+  last = max(range.lowest, min(range.highest, problem.bundles.count()))
   var trials = List<Trial>(), leader: Candidate? = none
   for limit in range.lowest..=last {
-    found = try_limit(distances, hints, bundles, limit, options) catch reason {
+    found = try_limit(edit problem, hints, limit, options) catch reason {
       trials.push(Trial { limit, outcome: :failed(reason) })
       continue
     }
@@ -75,20 +78,18 @@ pub fn try_each(
 
   // Scores that creep up by less than the tolerance can favor a limit that never led. That's rare,
   // so it's grouped again, which saves keeping every limit's grouping.
-  (try_limit(distances, hints, bundles, limit, options), trials)
+  (try_limit(edit problem, hints, limit, options), trials)
 }
 
-fn try_limit(
-  distances: Distances,
-  hints: Hints,
-  bundles: Bundles,
-  limit: GroupLimit,
-  options: Options,
-) -> Candidate fails NotFound {
-  proved require bundles.are_of(hints), are_mutual(bundles.rivals)
+fn try_limit(edit problem: Problem, hints: Hints, limit: GroupLimit, options: Options) -> Candidate
+    fails NotFound {
+  proved require problem.bundles.are_of(hints), are_mutual(problem.bundles.rivals)
 
-  (layout, group_of) = grouping.arrange(distances, hints, bundles, limit, options)
-  fits = silhouette.item_fits(bundles, layout)
+  solve.check_room(hints, problem.bundles, limit)
+  problem.set_limit(limit)
+  layout = solve.best_layout(problem, options)
+  group_of = grouping.checked(grouping.item_groups(problem.bundles, layout.group_of), hints, limit)
+  fits = silhouette.item_fits(problem.bundles, layout)
   Candidate { limit, bundle_groups: layout.group_of, group_of, score: silhouette.score(fits), fits }
 }
 

@@ -5,10 +5,9 @@ import ./distances { Distances }
 import ./group_limit
 import ./hint { Hint }
 import ./hints { Hints, is_allowed }
-import ./layout { Layout, Problem }
+import ./layout { Problem }
 import ./placement { Placement }
 import ./solve { GroupLimit, NotFound, Options }
-import ./tangles { are_mutual }
 
 pub data Grouping {
   // Each item's group. The groups are numbered from 0, in order of their first items.
@@ -67,25 +66,12 @@ pub fn find(
 
   claim if hints.anchors.size > max_groups { fails NotFound(:too_few_groups(_)) }
 
-  (_, group_of) = arrange(distances, hints, Bundles.of(hints), max_groups, options)
-  marked(group_of, hints, max_groups)
-}
-
-// Returns the best layout that's found within a limit, and each item's group in it.
-pub fn arrange(
-  distances: Distances,
-  hints: Hints,
-  bundles: Bundles,
-  max_groups: GroupLimit,
-  options: Options,
-) -> (Layout, List<Int>) fails NotFound {
-  proved require bundles.are_of(hints), are_mutual(bundles.rivals)
-
+  bundles = Bundles.of(hints)
   solve.check_room(hints, bundles, max_groups)
   problem = Problem.new(distances, bundles, min(max_groups, bundles.count()))
   layout = solve.best_layout(problem, options)
   group_of = checked(item_groups(bundles, layout.group_of), hints, max_groups)
-  (layout, group_of)
+  marked(group_of, hints, max_groups)
 }
 
 pub fn marked(take group_of: List<Int>, hints: Hints, max_groups: GroupLimit) -> Grouping {

@@ -34,6 +34,11 @@ pub fn Problem.new(distances: Distances, bundles: Bundles, group_count: Size) ->
   Problem { distances, bundles, group_count, inner, to_large }
 }
 
+// The sums don't depend on the limit, so one problem serves a whole range of limits.
+pub fn Problem.set_limit(edit self, max_groups: Int) {
+  @group_count = min(max_groups, @bundles.count())
+}
+
 // The sum of the distances from a bundle's items to some others.
 fn Problem.sum_from(self, bundle: Int, others: [Int]) -> F64 {
   sums = @to_large.get(bundle) else return sum_between(@distances, @bundles.members[bundle], others)

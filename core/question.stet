@@ -81,10 +81,12 @@ pub fn next_in_range(
   options: Options,
 ) -> Question? fails NotFound {
   bundles = Bundles.of(hints)
-  (chosen, _) = choice.try_each(distances, hints, bundles, range, options)
+  solve.check_room(hints, bundles, range.highest)
+  var problem = Problem.new(distances, bundles, min(range.highest, bundles.count()))
+  (chosen, _) = choice.try_each(edit problem, hints, range, options)
 
   // The chosen limit mustn't settle anything, so the layout gets empty groups up to the highest.
-  problem = Problem.new(distances, bundles, min(range.highest, bundles.count()))
+  problem.set_limit(range.highest)
   pick(problem, Layout.of(problem, chosen.bundle_groups), hints, range.highest, options)
 }
 
