@@ -3,6 +3,7 @@
 
 pub module
 
+import ./core/bundles { Bundles }
 import ./core/choice
 import ./core/distances
 import ./core/group_limit
@@ -66,6 +67,27 @@ pub fn group_in_range(
 ) -> Choice fails NotFound {
   require distances.item_count == hints.item_count()
 
+  claim if succeeds {
+    range.lowest <= result.limit <= range.highest
+      and is_allowed(result.grouping.group_of, hints, result.limit)
+  }
+
+  claim if succeeds { grouping.is_marked(result.grouping, hints, range.highest) }
+  claim if succeeds { grouping.is_numbered_in_order(result.grouping.group_of) }
+  claim if succeeds { trial.is_first_of_the_best(result.limit, result.trials) }
+  claim if succeeds { range.is_tried_in(result.trials, Bundles.of(hints).count()) }
+  claim if succeeds { result.is_true(distances, hints, options) }
+  claim if fails NotFound(why) {
+    range.fails_throughout(why, Bundles.of(hints).count(), distances, hints, options)
+  }
+
+  claim if fails NotFound(:too_few_groups(items)) {
+    group_limit.is_too_low(range.highest, items, hints)
+      and not grouping.exists(hints, range.highest)
+  }
+
+  claim if hints.confirmed_groups().size > range.highest { fails NotFound(:too_few_groups(_)) }
+
   choice.find(distances, hints, range, options)
 }
 
@@ -102,6 +124,18 @@ pub fn next_question_in_range(
   options: Options = Options {},
 ) -> Question? fails NotFound {
   require distances.item_count == hints.item_count()
+
+  claim if succeeds and result is some(asked) { asked.is_open(hints, range.highest) }
+  claim if succeeds and result is none {
+    grouping.exists(hints, range.highest) and question.are_all_settled(hints, range.highest)
+  }
+
+  claim if fails NotFound(:too_few_groups(items)) {
+    group_limit.is_too_low(range.highest, items, hints)
+      and not grouping.exists(hints, range.highest)
+  }
+
+  claim if hints.confirmed_groups().size > range.highest { fails NotFound(:too_few_groups(_)) }
 
   question.next_in_range(distances, hints, range, options)
 }

@@ -76,6 +76,7 @@ pub fn find(
 
 pub fn marked(take group_of: List<Int>, hints: Hints, max_groups: GroupLimit) -> Grouping {
   proved require is_allowed(group_of, hints, max_groups)
+  claim result.group_of == old group_of and is_marked(result, hints, max_groups)
 
   placements = placement.mark(group_of, hints.given, max_groups)
   Grouping { group_of, placements }

@@ -23,7 +23,15 @@ pub type Problem {
 const large_size = 32
 
 pub fn Problem.new(distances: Distances, bundles: Bundles, group_count: Size) -> Problem {
-  inner = bundles.members.map(items => sum_within(distances, items))
+  inner = sums_within(distances, bundles)
+  Problem { distances, bundles, group_count, inner, to_large: sums_to_large(distances, bundles) }
+}
+
+fn sums_within(distances: Distances, bundles: Bundles) -> List<F64> {
+  bundles.members.map(items => sum_within(distances, items))
+}
+
+fn sums_to_large(distances: Distances, bundles: Bundles) -> Map<Int, List<F64>> {
   var to_large = Map<Int, List<F64>>()
   for bundle, items in bundles.members {
     if items.size < large_size { continue }
@@ -31,7 +39,7 @@ pub fn Problem.new(distances: Distances, bundles: Bundles, group_count: Size) ->
       List.filled_by(bundles.of_item.size, item => sum_between(distances, [item], items))
   }
 
-  Problem { distances, bundles, group_count, inner, to_large }
+  to_large
 }
 
 // The sums don't depend on the limit, so one problem serves a whole range of limits.
@@ -47,6 +55,18 @@ fn Problem.sum_from(self, bundle: Int, others: [Int]) -> F64 {
 
 pub spec fn Problem.is_for(self, hints: Hints, max_groups: Int) -> Bool {
   @bundles.are_of(hints) and @group_count == min(max_groups, @bundles.count())
+}
+
+// Whether this is the problem that the hints give, whatever the limit.
+pub spec fn Problem.is_made_from(self, hints: Hints) -> Bool {
+  (Bundles.of(hints) returns _)
+    and (Problem.new(@distances, Bundles.of(hints), 0) returns _)
+    and @has_same_items(Problem.new(@distances, Bundles.of(hints), 0))
+}
+
+// Whether the two differ in nothing but the limit.
+pub spec fn Problem.has_same_items(self, other: Problem) -> Bool {
+  identical(self, Problem { ..other, group_count: @group_count })
 }
 
 // Each item's distances are added up by themselves, since one long sum would round far more.

@@ -80,6 +80,17 @@ pub fn next_in_range(
   range: GroupRange,
   options: Options,
 ) -> Question? fails NotFound {
+  claim if succeeds and result is some(asked) { asked.is_open(hints, range.highest) }
+  claim if succeeds and result is none {
+    grouping.exists(hints, range.highest) and are_all_settled(hints, range.highest)
+  }
+
+  claim if fails NotFound(:too_few_groups(items)) {
+    group_limit.is_too_low(range.highest, items, hints)
+  }
+
+  claim if hints.anchors.size > range.highest { fails NotFound(:too_few_groups(_)) }
+
   bundles = Bundles.of(hints)
   solve.check_room(hints, bundles, range.highest)
   var problem = Problem.new(distances, bundles, min(range.highest, bundles.count()))
@@ -99,6 +110,12 @@ fn pick(
   options: Options,
 ) -> Question? fails NotFound {
   proved require problem.is_for(hints, max_groups)
+  claim if succeeds and result is some(asked) { asked.is_open(hints, max_groups) }
+  claim if succeeds and result is none {
+    grouping.exists(hints, max_groups) and are_all_settled(hints, max_groups)
+  }
+
+  claim never fails NotFound(:too_few_groups(_))
 
   one = grouping.checked(grouping.item_groups(problem.bundles, layout.group_of), hints, max_groups)
   if max_groups == 1 { return none }
