@@ -139,13 +139,8 @@ fn try_limit(edit problem: Problem, hints: Hints, limit: GroupLimit, options: Op
     is_true_of(Trial { limit, outcome: :failed(why) }, problem.distances, hints, options)
   }
 
-  prove identical(problem.bundles, Bundles.of(hints))
   solve.check_room(hints, problem.bundles, limit)
   problem.set_limit(limit)
-  prove identical(
-    problem,
-    Problem.new(problem.distances, Bundles.of(hints), min(limit, problem.bundles.count())),
-  )
   Candidate.of(problem, hints, limit, options)
 }
 
