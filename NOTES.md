@@ -42,7 +42,9 @@ None.
 - Groups are numbered from 0, in order of their first items. Some may go unused, as with identical
   items, but of groupings that cost the same, it needn't be the one with the fewest.
 - A change that gains no more than rounding could isn't made. A distance under about 1e-323 of the
-  largest counts as 0.
+  largest counts as 0. That goes for scores too, and one under about 1e-308 of it loses digits there.
+- If scores creep up by less than the tolerance from limit to limit, the chosen limit may be grouped a
+  second time. That only costs time.
 - A mark is about moving one item in the returned grouping, and not about every grouping that there
   could be.
 - The same input and seed give the same result.

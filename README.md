@@ -42,8 +42,9 @@ demo/main.stet is a longer session.
 | `hints.confirmed_groups()` | The groups that hints keep separate from each other. |
 | `group(distances, hints, max_groups)` | Returns each item's group, and its placement: `:free`, `:joined` to another item, or `:kept_out` of every other group that it could move to. |
 | `next_question(distances, hints, max_groups)` | Returns a pair to ask about, or none once every pair is settled. |
+| `group_in_range(distances, hints, range)`, `next_question_in_range(distances, hints, range)` | The same, but the package chooses the limit, as shown below. |
 
-The last two need distances and hints for the same number of items. They never fail with a
+The last four need distances and hints for the same number of items. They never fail with a
 contradiction, but may fail with `NotFound`:
 - `:too_few_groups(items)`: it's certain that the hints about these items need more groups.
 - `:gave_up`: the search reached its limit, so there may or may not be an answer.
@@ -51,11 +52,65 @@ contradiction, but may fail with `NotFound`:
 With many separations and few joins, a run of questions can end in `:gave_up`. Your hints are intact,
 and `group` is then still worth calling, though it may give up too.
 
-Both take `Options { seed, starts, search_limit }` as a last argument.
+All four take `Options { seed, starts, search_limit }` as a last argument.
 
 A placement is forced, and so not `:free`, when the item has at least one move that counts, and every
 such move breaks a hint. A move counts only if it changes which items are together. So moving an item
 that's alone into an empty group doesn't count, and moving one that has company there does.
+
+## Choosing how many groups there are
+A generous `max_groups` is nearly always filled. If you don't know how many kinds there are, give a
+range of limits instead. It needs 1 ≤ `lowest` ≤ `highest`. Any other is refused as a limit of 0 is, by
+the compiler or else by a panic.
+
+```stet
+import curate/hinted { Distances, GroupRange, Hints }
+
+fn main() {
+  // There are 300 items of five kinds, and item i is of kind `i % 5`.
+  places = List.filled_by(300, item => F64(item % 5 * 300 + item / 5))
+  distances = Distances.by(places.size, (a, b) => (places[a] - places[b]).abs())
+  range = GroupRange { lowest: 1, highest: 10 }
+  var hints = Hints.new(places.size)
+
+  for _ in 0..200 {
+    question = hinted.next_question_in_range(distances, hints, range) else break
+    hints.add(question.answer(question.item % 5 == question.other % 5))
+  }
+
+  // This prints "5 groups, scoring 0.93", and then a line for each limit.
+  choice = hinted.group_in_range(distances, hints, range)
+  Console.print("{choice.grouping.groups().size} groups, scoring {choice.score.to_fixed(2)}")
+  for trial in choice.trials {
+    match trial.outcome {
+      :grouped(count, score) => Console.print("{trial.limit}: {count} groups, {score.to_fixed(2)}")
+      :failed(reason) => Console.print("{trial.limit}: {reason}")
+    }
+  }
+}
+```
+
+That session took about 7 s, or 35 ms a call. A call takes about as long as one `group` for each limit
+tried, and about as much memory as the largest of them. The range 1 to 10 took about 1.2 s for 2,000
+items, and 30 s for 10,000. `highest` may be `Int.max_value()`, but with 300 items and no joins, that
+tries 300 limits, which took 11 s.
+
+A `Choice` has the `grouping`, its `limit`, its `score`, the items' `fits`, and the `trials`.
+- An item's fit is its silhouette, (b - a) / max(a, b). Here a is its mean distance to the other items
+  of its group, and b is the least of its mean distances to each other group. The fit is 0 if the item
+  is alone, if there's only one group, or if a and b are both 0. The score is the mean fit, or 0 with
+  no items.
+- Limits are tried in rising order, and each gives what `group` does with the same options. The lowest
+  is always tried. No other is that's above the number of sets of joined items, where an item that's
+  joined to no other is a set too.
+- The lowest limit whose score is within 0.000000001 of the best is chosen. Its grouping may have fewer
+  groups than the limit.
+- A limit that fails doesn't stop the others. If they all fail, both calls fail as the last one did.
+- The choice isn't one of your hints. Placements are marked under `highest`, and only your hints and
+  `highest` settle a question. The chosen grouping decides which open question comes first.
+
+**The score is only a guide.** It tends to merge kinds that overlap or are rare, and it seldom picks
+one group. If you get too few groups, raise `lowest`.
 
 ## Distances that are off by rounding
 The *slack* is one millionth of the largest finite distance, and never more than 0.000001.
@@ -137,6 +192,15 @@ so is that a search doesn't end in `:gave_up` when it needn't.
 - `Contradiction.hints()` lists the chain's links, and no grouping obeys them all.
 - `Question.answer()` gives a hint that allows just the groupings which agree with the answer.
 
+With a range:
+- What this section and the next say of `group` and `next_question` holds too, with `highest` as the
+  limit.
+- `group_in_range` reports just the limits that are to be tried, in order. Each has the number of groups
+  that the single limit gives and the package's score for them, or else that limit's failure.
+- It chooses the lowest limit whose score is within 0.000000001 of the best, and returns the groups
+  that the single limit gives. That the scores and fits follow the formula is only tested.
+- It fails only if each of those limits does, and then as the last one does.
+
 ## What's checked on every call
 What the searches rule out is proved, but what they find isn't. It's proved that what they find passes
 these checks, which panic otherwise.
@@ -157,8 +221,11 @@ Against slow models, on a few items:
   only other pairs are open, it's only tested that one of those is asked.
 - A contradiction's chain is a shortest one, and confirmed groups only grow as hints are added.
 - No move or swap improves a result, and one more start never makes it worse.
+- With a range, scores and fits follow the formula, and the question is weighed in the chosen grouping.
 
 On drawn hints: saving and loading them as above gives the same hints and confirmed groups.
 
 By examples: that each start and the seed count, giving up, rows of the wrong size, the messages, how
-good the groupings and questions are, and that large sets of joined items don't slow it down.
+good the groupings and questions are, and that large sets of joined items don't slow it down. Also that
+a bad range is refused, that asking with a range fails as grouping does, and that a range takes little
+longer than its limits do. Its memory was only measured by hand.
