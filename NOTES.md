@@ -1,7 +1,9 @@
 # Notes
 
 ## Open questions about the spec
-None.
+- What should I be told when every pair at hand is settled, but a pair with an item that I've set aside
+  isn't? The ticket doesn't say, and rule 8 forbids "nothing left to ask". For now it's an answer of its
+  own, `:none_at_hand`.
 
 ## Rules that must always hold
 1. A grouping that I get obeys every hint that I gave, and has no more groups than I allowed.
@@ -23,6 +25,10 @@ None.
     within 0.000000001, and the report is true of every limit tried.
 11. The package's choice of a limit never counts as something that I said. It settles no question and
     forces no placement, and every rule above holds with my highest limit as the limit.
+12. A question never names an item that I've set aside, and I'm only told that there's none at hand when
+    every pair at hand is settled.
+13. Setting an item aside says nothing about where it belongs. It changes no grouping, mark or confirmed
+    group, and once the item is back, I'm asked just what I would have been with the same hints.
 
 ## Other rules
 - The caller gives the most groups that there may be, and all of them may be used. Or the caller gives
@@ -58,10 +64,20 @@ None.
 - Confirmed groups don't depend on the limit. An item that has only one group left isn't asked about,
   but isn't listed in that group either. Questions are picked as if it were.
 - Until a group is confirmed, questions compare items with the largest set of joined items, or of
-  several, the one whose place is most certain.
+  several, the one whose place is most certain. That set needs an item at hand, but its size counts all
+  of its items.
+- Items are set aside for one call. Order and repeats don't matter. A number that names no item is
+  refused before anything else is tried, and of several, the lowest is named.
+- Items that are set aside still count in scores, doubt and likeliness, and hints about them still hold.
+  A question is the closest pair at hand of its two sets. A set with no item at hand is passed over, and
+  so is a confirmed group that lists none, even if an item at hand has only that group left. If that
+  gives no question, any other open pair at hand is asked.
 - A pair is passed over if the search can't tell whether it's settled. If that leaves no pair with a
   confirmed group, it asks about an item that could move between any two groups. If there's none, the
-  call fails with `:gave_up`.
+  call fails with `:gave_up`. With items set aside, the move has to change which items at hand are
+  together.
+- If every pair at hand is settled, and the search can't tell whether the others are, the answer is
+  `:none_at_hand`.
 - `next_question` may spend `search_limit` twice: on the grouping, and on finding an open pair. With a
   range, it may spend it once for each limit tried, and once on the pair.
 - There's no least slack. A collection of nothing but duplicates has a largest distance of about 0, so
