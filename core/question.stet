@@ -162,41 +162,79 @@ fn open_pair(
       return none
     }
 
-    var has_given_up = false
-    for bundle in doubtful {
-      for anchor in doubt.likeliest_first(problem, layout, bundle, anchors) {
-        if known.relation(problem.bundles.members[bundle][0], anchor) != :unknown { continue }
-        question = closest_pair(problem, bundle, problem.bundles.of_item[anchor])
-        is_together = layout.group_of[bundle] == layout.group_of_item(problem, anchor)
-        if nudge(problem, layout, bundle, anchor) is some(group_of) { return (question, group_of) }
-
-        outcome: search.Outcome = if budget.steps == 0 {
-          :gave_up
-        } else {
-          suppose(problem, layout, known, question.answer(not is_together), edit budget)
-        }
-
-        match outcome {
-          :found(group_of) => return (question, group_of)
-          :impossible(_) => {
-            proof group_limit.needs_no_spare_groups(
-              question.answer(not is_together),
-              problem.bundles,
-              hints,
-              max_groups,
-            )
-            known.add(question.answer(is_together)) catch _ { panic("the layout obeys it") }
-            known.eliminate(max_groups)
-          }
-          :gave_up => has_given_up = true
-        }
-      }
-    }
-
-    if has_given_up {
-      return easy_pair(problem, layout, known) else fail NotFound.gave_up
+    match first_open(
+      problem,
+      layout,
+      doubtful,
+      anchors,
+      hints,
+      max_groups,
+      edit known,
+      edit budget,
+    ) {
+      :open(question, group_of) => return (question, group_of)
+      :settled => {}
+      :gave_up => return easy_pair(problem, layout, known) else fail NotFound.gave_up
     }
   }
+}
+
+type Finding =
+  // A question, and a grouping that answers it the other way than the layout does.
+  | open(Question, List<Int>)
+  | settled
+  // No pair was found to be open, but some were too hard to decide.
+  | gave_up
+
+// Compares each bundle in turn with the anchors, likeliest first, until a pair is open. The answer
+// for each pair that turns out to be settled is added to what's known.
+fn first_open(
+  problem: Problem,
+  layout: Layout,
+  doubtful: [Int],
+  anchors: [Int],
+  hints: Hints,
+  max_groups: GroupLimit,
+  edit known: Hints,
+  edit budget: Budget,
+) -> Finding {
+  proved require problem.is_for(hints, max_groups), known.follow_from(hints, max_groups)
+  claim known.follow_from(hints, max_groups)
+
+  var has_given_up = false
+  for bundle in doubtful {
+    for anchor in doubt.likeliest_first(problem, layout, bundle, anchors) {
+      if known.relation(problem.bundles.members[bundle][0], anchor) != :unknown { continue }
+      question = closest_pair(problem, bundle, problem.bundles.of_item[anchor])
+      is_together = layout.group_of[bundle] == layout.group_of_item(problem, anchor)
+      if nudge(problem, layout, bundle, anchor) is some(group_of) {
+        return :open(question, group_of)
+      }
+
+      outcome: search.Outcome = if budget.steps == 0 {
+        :gave_up
+      } else {
+        suppose(problem, layout, known, question.answer(not is_together), edit budget)
+      }
+
+      match outcome {
+        :found(group_of) => return :open(question, group_of)
+        :impossible(_) => {
+          proof group_limit.needs_no_spare_groups(
+            question.answer(not is_together),
+            problem.bundles,
+            hints,
+            max_groups,
+          )
+          known.add(question.answer(is_together)) catch _ { panic("the layout obeys it") }
+          known.eliminate(max_groups)
+        }
+        :gave_up => has_given_up = true
+      }
+    }
+  }
+
+  if has_given_up { :gave_up } else { :settled }
 }
 
 // Finds an open pair with no search, by comparing each bundle with an item of every group, whether
