@@ -3,6 +3,7 @@
 
 pub module
 
+import ./core/aside { Aside }
 import ./core/bundles { Bundles }
 import ./core/choice
 import ./core/distances
@@ -27,6 +28,7 @@ pub type NoSuchItem = hints.NoSuchItem
 pub type Grouping = grouping.Grouping
 pub type Placement = placement.Placement
 pub type Question = question.Question
+pub type Turn = question.Turn
 pub type GroupLimit = solve.GroupLimit
 pub type GroupRange = choice.GroupRange
 pub type Choice = choice.Choice
@@ -112,7 +114,7 @@ pub fn next_question(
 
   claim if hints.confirmed_groups().size > max_groups { fails NotFound(:too_few_groups(_)) }
 
-  question.next(distances, hints, max_groups, options)
+  question.question_of(question.next(distances, hints, max_groups, Aside {}, options))
 }
 
 // Picks a question as `next_question` does, but weighs the items' places in the grouping that
@@ -137,5 +139,32 @@ pub fn next_question_in_range(
 
   claim if hints.confirmed_groups().size > range.highest { fails NotFound(:too_few_groups(_)) }
 
-  question.next_in_range(distances, hints, range, options)
+  question.question_of(question.next_in_range(distances, hints, range, Aside {}, options))
+}
+
+// Picks a question as `next_question` does, but names no item that's set aside. Those items are
+// still grouped and weighed, and hints about them still hold.
+pub fn next_question_without(
+  distances: Distances,
+  hints: Hints,
+  max_groups: GroupLimit,
+  set_aside: [Int],
+  options: Options = Options {},
+) -> Turn fails NotFound | NoSuchItem {
+  require distances.item_count == hints.item_count()
+
+  question.next(distances, hints, max_groups, Aside.of(hints.item_count(), set_aside), options)
+}
+
+// Picks a question as `next_question_in_range` does, but names no item that's set aside.
+pub fn next_question_in_range_without(
+  distances: Distances,
+  hints: Hints,
+  range: GroupRange,
+  set_aside: [Int],
+  options: Options = Options {},
+) -> Turn fails NotFound | NoSuchItem {
+  require distances.item_count == hints.item_count()
+
+  question.next_in_range(distances, hints, range, Aside.of(hints.item_count(), set_aside), options)
 }

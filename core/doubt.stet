@@ -1,15 +1,17 @@
 // Weighs how sure the distances are of each bundle's place.
 
+import ./aside { Aside }
 import ./hints { Hints }
 import ./layout { Layout, Problem }
 
-// The bundles that may or may not belong with one of the anchors, least certain first. The anchors
-// are items that are all in different groups of the layout.
+// The bundles at hand that may or may not belong with one of the anchors, least certain first. The
+// anchors are items that are all in different groups of the layout.
 pub fn least_certain_first(
   problem: Problem,
   layout: Layout,
   known: Hints,
   anchors: [Int],
+  aside: Aside,
 ) -> List<Int> {
   claim if result.is_empty() {
     every items in problem.bundles.members { items.is_empty() or known.settle(items[0], anchors) }
@@ -17,6 +19,7 @@ pub fn least_certain_first(
 
   var ranked = List<(F64, Int)>()
   for bundle, items in problem.bundles.members {
+    if not aside.can_ask(problem.bundles, bundle) { continue }
     if anchors.all(anchor => known.relation(items[0], anchor) != :unknown) { continue }
     ruled_out = anchors
       .filter(anchor => known.relation(items[0], anchor) == :apart)
@@ -53,14 +56,27 @@ pub fn likeliest_first(problem: Problem, layout: Layout, bundle: Int, anchors: [
   })
 }
 
-// Until a group is confirmed, items are compared with the largest bundle, or of several, the one
-// whose place is the most certain.
-pub fn stand_in_anchor(problem: Problem, layout: Layout) -> Int? {
-  claim (result is none) == (problem.bundles.count() == 0)
+// Items can only be compared with the confirmed groups that are at hand. If there are none, or if
+// some bundles at hand are apart from them all, those stand in for more groups. The largest comes
+// first, or of several, the one whose place is most certain. Returns the anchors and then an item
+// of each stand-in, which are all apart.
+pub fn with_stand_ins(
+  problem: Problem,
+  layout: Layout,
+  known: Hints,
+  take anchors: List<Int>,
+  aside: Aside,
+) -> List<Int> {
+  var ranked = List<((Int, F64), Int)>()
+  for bundle, items in problem.bundles.members {
+    if aside.can_ask(problem.bundles, bundle) and known.is_apart_from_all(items[0], anchors) {
+      ranked.push(((-items.size, doubt(problem, layout, bundle, Set<Int>())), items[0]))
+    }
+  }
 
-  bundle = try List.filled_by(problem.bundles.count(), at => at).min_by(at => {
-    (-problem.bundles.members[at].size, doubt(problem, layout, at, Set<Int>()))
-  })
+  for (_, item) in ranked.sorted_by(((rank, _)) => rank) {
+    if known.is_apart_from_all(item, anchors) { anchors.push(item) }
+  }
 
-  problem.bundles.members[bundle][0]
+  anchors
 }

@@ -287,6 +287,10 @@ proof fn has_an_anchor(hints: Hints, group_of: List<Int>, max_groups: Int, item:
   }
 }
 
+internal fn Hints.is_apart_from_all(self, item: Int, others: [Int]) -> Bool {
+  others.all(other => @relation(item, other) == :apart)
+}
+
 internal fn Hints.bundle_name(self, item: Int) -> Int { @links.bundle_of[item] }
 
 internal fn Hints.rival_names(self, item: Int) -> read Set<Int> {

@@ -4,6 +4,7 @@
 // finds them all. So a pair is only asked about once there's a grouping for each of the two
 // answers.
 
+import ./aside { Aside }
 import ./bundles { Bundles }
 import ./choice { GroupRange }
 import ./distances { Distances }
@@ -18,6 +19,20 @@ import ./solve { GroupLimit, NotFound, Options }
 
 // Does `item`, whose place is in doubt, belong with `other`?
 pub data Question { item: Int, other: Int }
+
+// What comes next, when some items may be set aside.
+pub type Turn =
+  | ask(Question)
+  // Every pair at hand is settled. One with an item that's set aside is open, or too hard to
+  // decide.
+  | none_at_hand
+  // Every pair is settled, so bringing items back would raise no question.
+  | all_settled
+
+// With nothing set aside, there's a question unless every pair is settled.
+pub fn question_of(turn: Turn) -> Question? {
+  if turn is :ask(question) { question } else { none }
+}
 
 // The hint to add, given the person's answer.
 pub fn Question.answer(self, is_together: Bool) -> Hint {
@@ -55,10 +70,11 @@ pub fn next(
   distances: Distances,
   hints: Hints,
   max_groups: GroupLimit,
+  aside: Aside,
   options: Options,
-) -> Question? fails NotFound {
-  claim if succeeds and result is some(asked) { asked.is_open(hints, max_groups) }
-  claim if succeeds and result is none {
+) -> Turn fails NotFound {
+  claim if succeeds and result is :ask(asked) { asked.is_open(hints, max_groups) }
+  claim if succeeds and result is :all_settled {
     grouping.exists(hints, max_groups) and are_all_settled(hints, max_groups)
   }
 
@@ -71,17 +87,18 @@ pub fn next(
   bundles = Bundles.of(hints)
   solve.check_room(hints, bundles, max_groups)
   problem = Problem.new(distances, bundles, min(max_groups, bundles.count()))
-  pick(problem, solve.best_layout(problem, options), hints, max_groups, options)
+  pick(problem, solve.best_layout(problem, options), hints, max_groups, aside, options)
 }
 
 pub fn next_in_range(
   distances: Distances,
   hints: Hints,
   range: GroupRange,
+  aside: Aside,
   options: Options,
-) -> Question? fails NotFound {
-  claim if succeeds and result is some(asked) { asked.is_open(hints, range.highest) }
-  claim if succeeds and result is none {
+) -> Turn fails NotFound {
+  claim if succeeds and result is :ask(asked) { asked.is_open(hints, range.highest) }
+  claim if succeeds and result is :all_settled {
     grouping.exists(hints, range.highest) and are_all_settled(hints, range.highest)
   }
 
@@ -98,7 +115,7 @@ pub fn next_in_range(
 
   // The chosen limit mustn't settle anything, so the layout gets empty groups up to the highest.
   problem.set_limit(range.highest)
-  pick(problem, Layout.of(problem, chosen.bundle_groups), hints, range.highest, options)
+  pick(problem, Layout.of(problem, chosen.bundle_groups), hints, range.highest, aside, options)
 }
 
 // The layout decides which open pair is asked about, but not which pairs are open.
@@ -107,76 +124,40 @@ fn pick(
   layout: Layout,
   hints: Hints,
   max_groups: GroupLimit,
+  aside: Aside,
   options: Options,
-) -> Question? fails NotFound {
+) -> Turn fails NotFound {
   proved require problem.is_for(hints, max_groups)
-  claim if succeeds and result is some(asked) { asked.is_open(hints, max_groups) }
-  claim if succeeds and result is none {
+  claim if succeeds and result is :ask(asked) { asked.is_open(hints, max_groups) }
+  claim if succeeds and result is :all_settled {
     grouping.exists(hints, max_groups) and are_all_settled(hints, max_groups)
   }
 
   claim never fails NotFound(:too_few_groups(_))
 
   one = grouping.checked(grouping.item_groups(problem.bundles, layout.group_of), hints, max_groups)
-  if max_groups == 1 { return none }
+  if max_groups == 1 { return :all_settled }
 
-  (question, other_way) = try open_pair(problem, layout, hints, max_groups, options)
+  // These are the hints, and what has been found to follow from them.
+  var known = copy hints, budget = Budget.new(options.search_limit, options.seed)
+  finding = open_pair(problem, layout, hints, max_groups, aside, edit known, edit budget)
+  if finding is :gave_up { fail NotFound.gave_up }
+
+  :open(question, other_way) = finding else {
+    if aside.items.is_empty() { return :all_settled }
+
+    // A person is only told that they've finished if the items that they set aside are settled too.
+    rest = open_pair(problem, layout, hints, max_groups, Aside {}, edit known, edit budget)
+    return if rest is :settled { :all_settled } else { :none_at_hand }
+  }
+
   another = grouping.checked(other_way, hints, max_groups)
   Question { item, other } = question
   if (one[item] == one[other]) == (another[item] == another[other]) {
     panic("the two groupings give the same answer")
   }
 
-  question
-}
-
-// Returns a question, and a grouping that answers it the other way than the layout does.
-fn open_pair(
-  problem: Problem,
-  layout: Layout,
-  hints: Hints,
-  max_groups: GroupLimit,
-  options: Options,
-) -> (Question, List<Int>)? fails NotFound {
-  proved require problem.is_for(hints, max_groups)
-  claim if succeeds and result is none { are_all_settled(hints, max_groups) }
-  claim never fails NotFound(:too_few_groups(_))
-
-  // These are the hints, and what has been found to follow from them.
-  var known = copy hints, budget = Budget.new(options.search_limit, options.seed)
-
-  // What's learned in one pass may confirm more groups, and so raise new questions.
-  loop {
-    invariant known.follow_from(hints, max_groups)
-
-    known.eliminate(max_groups)
-    anchors: List<Int> = if known.anchors.is_empty() {
-      [try doubt.stand_in_anchor(problem, layout)]
-    } else {
-      copy known.anchors
-    }
-
-    doubtful = doubt.least_certain_first(problem, layout, known, anchors)
-    if doubtful.is_empty() {
-      proof nothing_is_open(hints, known, max_groups, problem.bundles, anchors)
-      return none
-    }
-
-    match first_open(
-      problem,
-      layout,
-      doubtful,
-      anchors,
-      hints,
-      max_groups,
-      edit known,
-      edit budget,
-    ) {
-      :open(question, group_of) => return (question, group_of)
-      :settled => {}
-      :gave_up => return easy_pair(problem, layout, known) else fail NotFound.gave_up
-    }
-  }
+  :ask(question)
 }
 
 type Finding =
@@ -185,6 +166,61 @@ type Finding =
   | settled
   // No pair was found to be open, but some were too hard to decide.
   | gave_up
+
+// Looks for an open pair of items at hand.
+fn open_pair(
+  problem: Problem,
+  layout: Layout,
+  hints: Hints,
+  max_groups: GroupLimit,
+  aside: Aside,
+  edit known: Hints,
+  edit budget: Budget,
+) -> Finding {
+  proved require problem.is_for(hints, max_groups), known.follow_from(hints, max_groups)
+  claim if result is :settled { are_all_settled(hints, max_groups) }
+
+  // What's learned in one pass may confirm more groups, and so raise new questions.
+  loop {
+    invariant known.follow_from(hints, max_groups)
+
+    known.eliminate(max_groups)
+    confirmed = known.anchors.filter(anchor => {
+      aside.can_ask(problem.bundles, problem.bundles.of_item[anchor])
+    })
+
+    anchors = doubt.with_stand_ins(problem, layout, known, confirmed, aside)
+    unplaced = doubt.least_certain_first(problem, layout, known, anchors, aside)
+    if unplaced.is_empty() {
+      proof nothing_is_open(hints, known, max_groups, problem.bundles, anchors)
+      return :settled
+    }
+
+    // The confirmed groups come first, and those that are set aside still count in doubt.
+    doubtful = doubt.least_certain_first(problem, layout, known, known.anchors, aside)
+    var has_given_up = false
+    for (bundles, targets) in [
+      (doubtful[..], confirmed[..]),
+      (unplaced[..], anchors[confirmed.size..]),
+    ] {
+      finding = first_open(
+        problem,
+        layout,
+        bundles,
+        targets,
+        hints,
+        max_groups,
+        aside,
+        edit known,
+        edit budget,
+      )
+      if finding is :open(_, _) { return finding }
+      if finding is :gave_up { has_given_up = true }
+    }
+
+    if has_given_up { return easy_pair(problem, layout, known, aside) }
+  }
+}
 
 // Compares each bundle in turn with the anchors, likeliest first, until a pair is open. The answer
 // for each pair that turns out to be settled is added to what's known.
@@ -195,6 +231,7 @@ fn first_open(
   anchors: [Int],
   hints: Hints,
   max_groups: GroupLimit,
+  aside: Aside,
   edit known: Hints,
   edit budget: Budget,
 ) -> Finding {
@@ -205,7 +242,7 @@ fn first_open(
   for bundle in doubtful {
     for anchor in doubt.likeliest_first(problem, layout, bundle, anchors) {
       if known.relation(problem.bundles.members[bundle][0], anchor) != :unknown { continue }
-      question = closest_pair(problem, bundle, problem.bundles.of_item[anchor])
+      question = closest_pair(problem, bundle, problem.bundles.of_item[anchor], aside)
       is_together = layout.group_of[bundle] == layout.group_of_item(problem, anchor)
       if nudge(problem, layout, bundle, anchor) is some(group_of) {
         return :open(question, group_of)
@@ -239,23 +276,24 @@ fn first_open(
 
 // Finds an open pair with no search, by comparing each bundle with an item of every group, whether
 // or not it's confirmed. There's one if moving any bundle would give another grouping.
-fn easy_pair(problem: Problem, layout: Layout, known: Hints) -> (Question, List<Int>)? {
+fn easy_pair(problem: Problem, layout: Layout, known: Hints, aside: Aside) -> Finding {
   var first_items = Map<Int, Int>()
   for bundle, group in layout.group_of {
+    if not aside.can_ask(problem.bundles, bundle) { continue }
     _ = first_items.get_or_insert(group, problem.bundles.members[bundle][0])
   }
 
   anchors = first_items.values()
-  for bundle in doubt.least_certain_first(problem, layout, known, anchors) {
+  for bundle in doubt.least_certain_first(problem, layout, known, anchors, aside) {
     item = problem.bundles.members[bundle][0]
     unknown = anchors.filter(anchor => known.relation(item, anchor) == :unknown)
     for anchor in doubt.likeliest_first(problem, layout, bundle, unknown) {
       group_of = nudge(problem, layout, bundle, anchor) else continue
-      return (closest_pair(problem, bundle, problem.bundles.of_item[anchor]), group_of)
+      return :open(closest_pair(problem, bundle, problem.bundles.of_item[anchor], aside), group_of)
     }
   }
 
-  none
+  :gave_up
 }
 
 // Once no bundle is in doubt about any anchor, no pair of items is in doubt either.
@@ -280,9 +318,10 @@ proof fn nothing_is_open(
   }
 }
 
-// The two items that a person should find easiest to compare.
-fn closest_pair(problem: Problem, bundle: Int, confirmed: Int) -> Question {
-  (items, others) = (problem.bundles.members[bundle][..], problem.bundles.members[confirmed][..])
+// The two items at hand that a person should find easiest to compare.
+fn closest_pair(problem: Problem, bundle: Int, confirmed: Int, aside: Aside) -> Question {
+  items = aside.at_hand(problem.bundles.members[bundle])
+  others = aside.at_hand(problem.bundles.members[confirmed])
   var best = Question { item: items[0], other: others[0] }, least = F64.infinity()
   for item in items {
     for other in others {
