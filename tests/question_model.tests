@@ -10,10 +10,11 @@ pub data Session {
   confirmed: List<List<Int>>,
   // The grouping that these distances and hints lead to.
   group_of: List<Int>,
+  set_aside: List<Int> = [],
 }
 
-// Each pair that may be asked about next. There are none if every item's relation to every
-// confirmed group is settled.
+// Each pair that may be asked about next. There are none if every item at hand is settled against
+// every confirmed group that has one.
 pub fn Session.best_questions(self) -> List<(Int, Int)> {
   unlimited = model.groupings(@given)
   var joined_sets = List<List<Int>>()
@@ -23,6 +24,7 @@ pub fn Session.best_questions(self) -> List<(Int, Int)> {
     )
   }
 
+  joined_sets.retain(items => not @at_hand(items).is_empty())
   if not @confirmed.is_empty() { return @questions_about(joined_sets, @confirmed) }
 
   largest = least(joined_sets, items => -F64(items.size))
@@ -37,20 +39,28 @@ fn Session.questions_about(
 ) -> List<(Int, Int)> {
   possible = model.groupings(@given, @max_groups)
   known = @after_elimination()
-  askable = joined_sets.filter(items => not open_targets(possible, items[0], targets).is_empty())
+  in_reach = targets.filter(target => not @at_hand(target).is_empty())
+  askable = joined_sets.filter(items => not open_targets(possible, items[0], in_reach).is_empty())
   least_certain = least(askable, items => {
     -@doubt(items, targets.filter(target => is_apart(known, items[0], target[0])))
   })
 
   least_certain.flat_map(items => {
     likeliest = least(
-      open_targets(possible, items[0], targets),
+      open_targets(possible, items[0], in_reach),
       target => @distance_to(items, @group_of[target[0]]),
     )
     likeliest.flat_map(target => {
-      least(items.flat_map(a => target.map(b => (a, b))), ((a, b)) => @rows[a][b])
+      least(
+        @at_hand(items).flat_map(a => @at_hand(target).map(b => (a, b))),
+        ((a, b)) => @rows[a][b],
+      )
     })
   })
+}
+
+fn Session.at_hand(self, items: [Int]) -> List<Int> {
+  items.filter(item => not @set_aside.has(item))
 }
 
 // The groupings that obey the hints, and put each item that has only one group left in that one.

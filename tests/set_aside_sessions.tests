@@ -1,0 +1,103 @@
+// Holds whole sessions to the slow models, with other items set aside at each turn.
+import hinted { Distances, GroupRange, Hints, NotFound, Options, Question }
+import random
+import ./model
+import ./question_model { Session }
+import ./samples { Case, limits }
+
+// Any number of the items, in any order and with repeats.
+fn draw_items(edit rng: random.Rng) -> List<Int> {
+  List.filled_by(rng.below(model.item_count + 2), _ => rng.below(model.item_count))
+}
+
+fn are_settled(possible: [List<Int>], items: [Int]) -> Bool {
+  items.all(a => items.all(b => model.is_settled(possible, a, b)))
+}
+
+// Answers at random until every pair is settled. A range of one limit stands for that single limit.
+fn expect_best_turns(rows: [List<F64>], take hints: Hints, range: GroupRange, seed: Int) {
+  (distances, options) = (Distances.of_rows(rows), Options { seed, starts: 1 })
+  var rng = random.new(seed)
+  loop {
+    set_aside = draw_items(edit rng)
+    at_hand = model.items.filter(item => not set_aside.has(item))
+    possible = model.groupings(hints.given, range.highest)
+    turn = if range.lowest == range.highest {
+      hinted.next_question_without(distances, hints, range.highest, set_aside, options)
+    } else {
+      hinted.next_question_in_range_without(distances, hints, range, set_aside, options)
+    }
+
+    expect (turn == :all_settled) == (possible.size == 1)
+    expect (turn is :ask(_)) == not are_settled(possible, at_hand)
+    if turn == :all_settled { return }
+
+    :ask(question) = turn else continue
+    Question { item, other } = question
+    expect at_hand.has(item) and at_hand.has(other) and not model.is_settled(possible, item, other)
+
+    best = Session {
+      rows,
+      given: hints.given,
+      max_groups: range.highest,
+      confirmed: hints.confirmed_groups(),
+      group_of: hinted.group_in_range(distances, hints, range, options).grouping.group_of,
+      set_aside,
+    }.best_questions()
+
+    expect best.is_empty() or best.has((item, other))
+    hints.add(question.answer(rng.chance(0.3)))
+  }
+}
+
+test "the least certain item at hand is asked about, until no pair at hand is open" {
+  seed = each(0..300)
+  var rng = random.new(seed)
+  rows = samples.scattered(model.item_count, edit rng)
+  highest = rng.between(2, 5)
+  expect_best_turns(
+    rows,
+    Hints.new(model.item_count),
+    limits(rng.between(1, highest), highest),
+    seed,
+  )
+}
+
+test "that holds among ties, and from any hints" (case: Case, seed: Int) {
+  hints = case.hints()
+  if model.groupings(hints.given, case.max_groups).is_empty() { return }
+  expect_best_turns(case.rows(), hints, limits(each(1, case.max_groups), case.max_groups), seed)
+}
+
+test "that holds where separations and the limit settle pairs in roundabout ways" {
+  seed = each(0..500)
+  var rng = random.new(seed), hints = Hints.new(model.item_count)
+  limit = rng.between(2, 4)
+  truth = model.items.map(_ => rng.below(limit))
+  for _ in 0..rng.between(5, 25) {
+    (a, b) = (rng.below(model.item_count), rng.below(model.item_count))
+    if truth[a] != truth[b] { hints.add(:separate(a, b)) }
+  }
+
+  expect_best_turns(
+    samples.scattered(model.item_count, edit rng),
+    hints,
+    limits(limit, limit),
+    seed,
+  )
+}
+
+test "with nothing set aside, it asks and fails just as next_question does" (
+  case: Case,
+  seed: Int,
+) {
+  (distances, hints, limit) = (case.distances(), case.hints(), case.max_groups)
+  options = Options { seed, search_limit: each(0, 4, 1000) }
+  asked = hinted.next_question(distances, hints, limit, options) catch reason {
+    expect hinted.next_question_without(distances, hints, limit, [], options) fails NotFound(reason)
+    return
+  }
+
+  expect hinted.next_question_without(distances, hints, limit, [], options)
+    == if asked is some(question) { :ask(question) } else { :all_settled }
+}
