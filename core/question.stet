@@ -275,21 +275,29 @@ fn first_open(
 }
 
 // Finds an open pair with no search, by comparing each bundle with an item of every group, whether
-// or not it's confirmed. There's one if moving any bundle would give another grouping.
+// or not it's confirmed. There's one if moving any bundle would change which items at hand are
+// together.
 fn easy_pair(problem: Problem, layout: Layout, known: Hints, aside: Aside) -> Finding {
-  var first_items = Map<Int, Int>()
+  var first_items = Map<Int, Int>(), last_items = Map<Int, Int>()
   for bundle, group in layout.group_of {
     if not aside.can_ask(problem.bundles, bundle) { continue }
     _ = first_items.get_or_insert(group, problem.bundles.members[bundle][0])
+    last_items[group] = problem.bundles.members[bundle][0]
   }
 
-  anchors = first_items.values()
-  for bundle in doubt.least_certain_first(problem, layout, known, anchors, aside) {
-    item = problem.bundles.members[bundle][0]
-    unknown = anchors.filter(anchor => known.relation(item, anchor) == :unknown)
-    for anchor in doubt.likeliest_first(problem, layout, bundle, unknown) {
-      group_of = nudge(problem, layout, bundle, anchor) else continue
-      return :open(closest_pair(problem, bundle, problem.bundles.of_item[anchor], aside), group_of)
+  // If a group's first bundle can only move to one that's all set aside, that shows only against
+  // another bundle of its own group.
+  for anchors in [first_items.values(), last_items.values()] {
+    for bundle in doubt.least_certain_first(problem, layout, known, anchors, aside) {
+      item = problem.bundles.members[bundle][0]
+      unknown = anchors.filter(anchor => known.relation(item, anchor) == :unknown)
+      for anchor in doubt.likeliest_first(problem, layout, bundle, unknown) {
+        group_of = nudge(problem, layout, bundle, anchor) else continue
+        return :open(
+          closest_pair(problem, bundle, problem.bundles.of_item[anchor], aside),
+          group_of,
+        )
+      }
     }
   }
 

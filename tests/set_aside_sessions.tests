@@ -101,3 +101,46 @@ test "with nothing set aside, it asks and fails just as next_question does" (
   expect hinted.next_question_without(distances, hints, limit, [], options)
     == if asked is some(question) { :ask(question) } else { :all_settled }
 }
+
+// Whether moving one set of joined items could change which items at hand are together.
+fn can_move(start: [Int], hints: Hints, limit: Int, at_hand: [Int]) -> Bool {
+  model.items.any(moved => {
+    staying = model.items.filter(item => model.joins_between(hints.given, moved, item) is none)
+    model.groupings(hints.given, limit).any(way => {
+      are_settled([way, copy start], staying) and not are_settled([way, copy start], at_hand)
+    })
+  })
+}
+
+test "with hardly any search, it's never misled, and only gives up if no item at hand can move" {
+  var rng = random.new(each(0..1500)), hints = Hints.new(model.item_count)
+  distances = Distances.of_rows(samples.scattered(model.item_count, edit rng))
+  limit = rng.between(2, 4)
+  for _ in 0..rng.below(20) {
+    (a, b) = (rng.below(model.item_count), rng.below(model.item_count))
+    hints.add(if rng.chance(0.05) { :join(a, b) } else { :separate(a, b) }) catch _ {}
+  }
+
+  options = Options { search_limit: each(0, 3) }
+  set_aside = draw_items(edit rng)
+  at_hand = model.items.filter(item => not set_aside.has(item))
+  loop {
+    found = hinted.group(distances, hints, limit, options) catch _ { return }
+    turn = hinted.next_question_without(
+      distances, hints, limit, set_aside, options,
+    ) catch :gave_up {
+      expect not can_move(found.group_of, hints, limit, at_hand)
+      return
+    }
+
+    possible = model.groupings(hints.given, limit)
+    :ask(question) = turn else {
+      expect are_settled(possible, if turn == :all_settled { model.items[..] } else { at_hand[..] })
+      return
+    }
+
+    Question { item, other } = question
+    expect at_hand.has(item) and at_hand.has(other) and not model.is_settled(possible, item, other)
+    hints.add(question.answer(rng.chance(0.4)))
+  }
+}
