@@ -57,9 +57,11 @@ pub fn likeliest_first(problem: Problem, layout: Layout, bundle: Int, anchors: [
 }
 
 // Items can only be compared with the confirmed groups that are at hand. If there are none, or if
-// some bundles at hand are apart from them all, those stand in for more groups. The largest comes
-// first, or of several, the one whose place is most certain. Returns the anchors and then an item
-// of each stand-in, which are all apart.
+// some bundles at hand are apart from them all, those stand in for more groups. Returns the anchors
+// and then an item of each stand-in, which are all apart.
+//
+// The bundle with the most rivals comes first, as it leaves the most room for others. Until a group
+// is confirmed there are no rivals, so it's the largest, or of several, the most certain.
 pub fn with_stand_ins(
   problem: Problem,
   layout: Layout,
@@ -67,10 +69,13 @@ pub fn with_stand_ins(
   take anchors: List<Int>,
   aside: Aside,
 ) -> List<Int> {
-  var ranked = List<((Int, F64), Int)>()
+  var ranked = List<((Int, Int, F64), Int)>()
   for bundle, items in problem.bundles.members {
     if aside.can_ask(problem.bundles, bundle) and known.is_apart_from_all(items[0], anchors) {
-      ranked.push(((-items.size, doubt(problem, layout, bundle, Set<Int>())), items[0]))
+      rival_count = problem.bundles.rivals[bundle].size
+      ranked.push(
+        ((-rival_count, -items.size, doubt(problem, layout, bundle, Set<Int>())), items[0])
+      )
     }
   }
 

@@ -245,22 +245,21 @@ pub fn Hints.retract(edit self, hint: Hint) -> Bool {
   true
 }
 
-// Once all the groups that there can be are confirmed, an item that's separate from all but one of
-// them belongs to that one. This adds those joins, and any that they lead to in the same way.
-internal fn Hints.eliminate(edit self, max_groups: Int) {
+// The anchors are items that are all apart. Once there's one for each group that there can be, an
+// item that's separate from all but one of them belongs with that one. This adds those joins, and
+// any that they lead to in the same way.
+internal fn Hints.eliminate(edit self, anchors: [Int], max_groups: Int) {
   claim @follow_from(old self, max_groups)
 
-  if @anchors.size != max_groups { return }
+  if anchors.size != max_groups { return }
 
   var waiting = List.filled_by(@item_count(), item => item)
   while waiting.pop() is some(item) {
-    invariant @anchors.size >= max_groups and @follow_from(old self, max_groups)
+    invariant @follow_from(old self, max_groups)
 
-    if @rival_names(item).size < max_groups - 1 or confirmed.has(@anchors, @links, item) {
-      continue
-    }
+    if @rival_names(item).size < max_groups - 1 or confirmed.has(anchors, @links, item) { continue }
 
-    [anchor] = @anchors.filter(other => @relation(item, other) == :unknown) else continue
+    [anchor] = anchors.filter(other => @relation(item, other) == :unknown) else continue
     prove every group_of: List<Int> {
       if is_allowed(group_of, self, max_groups) { obeys(group_of, :join(item, anchor)) }
     } by {

@@ -184,7 +184,7 @@ fn open_pair(
   loop {
     invariant known.follow_from(hints, max_groups)
 
-    known.eliminate(max_groups)
+    known.eliminate(known.anchors, max_groups)
     confirmed = known.anchors.filter(anchor => {
       aside.can_ask(problem.bundles, problem.bundles.of_item[anchor])
     })
@@ -198,6 +198,11 @@ fn open_pair(
 
     // The confirmed groups come first, and those that are set aside still count in doubt.
     doubtful = doubt.least_certain_first(problem, layout, known, known.anchors, aside)
+
+    // A confirmed group that's set aside can keep others from being confirmed. The stand-ins then
+    // save a search for each item that has only one group left.
+    if anchors.size > confirmed.size { known.eliminate(anchors, max_groups) }
+
     var has_given_up = false
     for (bundles, targets) in [
       (doubtful[..], confirmed[..]),
@@ -264,7 +269,7 @@ fn first_open(
             max_groups,
           )
           known.add(question.answer(is_together)) catch _ { panic("the layout obeys it") }
-          known.eliminate(max_groups)
+          known.eliminate(known.anchors, max_groups)
         }
         :gave_up => has_given_up = true
       }

@@ -1,0 +1,70 @@
+// Times the built package's questions with items set aside, against the same hints with none.
+import hinted { Distances, Hint, Hints, Turn }
+
+const item_count = 3000
+const kind_count = 3
+
+// Item i is of kind `i % kind_count`, and the kinds stand clear of each other.
+fn place(item: Int) -> F64 { F64(item % kind_count * item_count + item / kind_count) }
+
+fn items_where(is_chosen: fn(Int) -> Bool) -> List<Int> {
+  List.filled_by(item_count, item => item).filter(item => is_chosen(item))
+}
+
+// It has five tries, in case the machine is busy.
+fn compare(title: Str, distances: Distances, given: [Hint], set_aside: [Int]) -> Turn {
+  hints = Hints.of(item_count, given)
+  for _ in 0..5 {
+    start = Clock.monotonic()
+    _ = hinted.next_question(distances, hints, kind_count)
+    middle = Clock.monotonic()
+    turn = hinted.next_question_without(distances, hints, kind_count, set_aside)
+    (before, after) = (middle - start, Clock.monotonic() - middle)
+
+    Console.print("{title}: {before}, and {after} with {set_aside.size} set aside")
+    if after * 2 <= before * 3 { return turn }
+  }
+
+  panic("setting items aside made asking much slower")
+}
+
+fn main() {
+  distances = Distances.by(item_count, (a, b) => (place(a) - place(b)).abs())
+  if compare("no hints", distances, [], items_where(item => item % 20 == 0)) is not :ask(_) {
+    panic("nothing was asked")
+  }
+
+  if compare("nothing at hand", distances, [], items_where(_ => true)) != :none_at_hand {
+    panic("it's wrong about what's left")
+  }
+
+  // All but the last 30 items are joined by kind.
+  joins = List.filled_by(item_count - 30 - kind_count, item => Hint.join(item, item + kind_count))
+  confirmed = joins + [Hint.separate(0, 1), Hint.separate(0, 2), Hint.separate(1, 2)]
+  if compare(
+    "no confirmed group at hand",
+    distances,
+    confirmed,
+    items_where(item => item < item_count - 30),
+  ) is not :ask(_) {
+    panic("nothing was asked")
+  }
+
+  // Each item is separate from the two before it, which leaves it one group. But the first
+  // separation is with the last item, and so no third group is ever confirmed.
+  last = item_count - 1
+  var strip: List<Hint> = [:separate(0, last), :separate(0, 1)]
+  for item in 2..last {
+    strip.extend([Hint.separate(item, item - 1), Hint.separate(item, item - 2)])
+  }
+
+  if compare("only the limit settles those at hand", distances, strip, [last]) != :none_at_hand {
+    panic("it's wrong about what's left")
+  }
+
+  // Now the last two items are separate from the first alone, and one of them is at hand.
+  loose = strip.filter(hint => hint.items().0 != last - 1) + [Hint.separate(0, last - 1)]
+  if compare("one item at hand is loose", distances, loose, [last]) is not :ask(_) {
+    panic("nothing was asked")
+  }
+}
