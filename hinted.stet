@@ -152,6 +152,19 @@ pub fn next_question_without(
   options: Options = Options {},
 ) -> Turn fails NotFound | NoSuchItem {
   require distances.item_count == hints.item_count()
+  claim if succeeds { tells_the_truth(result, hints, max_groups, set_aside) }
+  claim (fails NoSuchItem) == any item in set_aside { not 0 <= item < hints.item_count() }
+  claim if fails NoSuchItem(missing) {
+    set_aside.has(missing.item) and not 0 <= missing.item < hints.item_count()
+  }
+
+  claim if fails NotFound(:too_few_groups(items)) {
+    group_limit.is_too_low(max_groups, items, hints) and not grouping.exists(hints, max_groups)
+  }
+
+  claim if hints.confirmed_groups().size > max_groups {
+    fails NotFound(:too_few_groups(_)) or fails NoSuchItem
+  }
 
   question.next(distances, hints, max_groups, Aside.of(hints.item_count(), set_aside), options)
 }
@@ -165,6 +178,33 @@ pub fn next_question_in_range_without(
   options: Options = Options {},
 ) -> Turn fails NotFound | NoSuchItem {
   require distances.item_count == hints.item_count()
+  claim if succeeds { tells_the_truth(result, hints, range.highest, set_aside) }
+  claim (fails NoSuchItem) == any item in set_aside { not 0 <= item < hints.item_count() }
+  claim if fails NoSuchItem(missing) {
+    set_aside.has(missing.item) and not 0 <= missing.item < hints.item_count()
+  }
+
+  claim if fails NotFound(:too_few_groups(items)) {
+    group_limit.is_too_low(range.highest, items, hints)
+      and not grouping.exists(hints, range.highest)
+  }
+
+  claim if hints.confirmed_groups().size > range.highest {
+    fails NotFound(:too_few_groups(_)) or fails NoSuchItem
+  }
 
   question.next_in_range(distances, hints, range, Aside.of(hints.item_count(), set_aside), options)
+}
+
+// A question is open and at hand. There's only said to be none, at hand or at all, if that's so.
+spec fn tells_the_truth(turn: Turn, hints: Hints, max_groups: Int, set_aside: [Int]) -> Bool {
+  grouping.exists(hints, max_groups) and match turn {
+    :ask(asked) => asked.is_open(hints, max_groups)
+      and not set_aside.has(asked.item)
+      and not set_aside.has(asked.other)
+    :none_at_hand => set_aside.size > 0 and every pair: Question {
+      if pair.is_open(hints, max_groups) { set_aside.has(pair.item) or set_aside.has(pair.other) }
+    }
+    :all_settled => question.are_all_settled(hints, max_groups)
+  }
 }

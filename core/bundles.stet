@@ -19,16 +19,21 @@ pub spec fn Bundles.are_of(self, hints: Hints) -> Bool {
     }
 }
 
+// Whether each bundle has items, and they all know it as theirs.
+pub spec fn Bundles.are_whole(self) -> Bool {
+  every bundle, items in @members {
+    items.size > 0
+      and every item in items { 0 <= item < @of_item.size and @of_item[item] == bundle }
+  }
+}
+
 // Whether the items so far share a bundle just if the hints put them together.
 spec fn Bundles.fuse_items(self, hints: Hints) -> Bool {
   @of_item.size <= hints.item_count()
     and (every item, bundle in @of_item {
       0 <= bundle < @members.size and @members[bundle].has(item)
     })
-    and (every bundle, items in @members {
-      items.size > 0
-        and every item in items { 0 <= item < @of_item.size and @of_item[item] == bundle }
-    })
+    and @are_whole()
     and every a, one in @of_item {
       every b, other in @of_item {
         (one == other) == (hints.bundle_name(a) == hints.bundle_name(b))

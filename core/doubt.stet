@@ -13,8 +13,11 @@ pub fn least_certain_first(
   anchors: [Int],
   aside: Aside,
 ) -> List<Int> {
+  claim every bundle in result { aside.leaves_some(problem.bundles, bundle) }
   claim if result.is_empty() {
-    every items in problem.bundles.members { items.is_empty() or known.settle(items[0], anchors) }
+    every bundle, items in problem.bundles.members {
+      if aside.leaves_some(problem.bundles, bundle) { known.settle(items[0], anchors) }
+    }
   }
 
   var ranked = List<(F64, Int)>()
@@ -50,6 +53,8 @@ fn doubt(problem: Problem, layout: Layout, bundle: Int, ruled_out: Set<Int>) -> 
 
 // The anchors, starting with the one that a bundle most likely belongs with. None is its own item.
 pub fn likeliest_first(problem: Problem, layout: Layout, bundle: Int, anchors: [Int]) -> List<Int> {
+  claim every anchor in result { anchors.has(anchor) }
+
   anchors.sorted_by(anchor => {
     layout.mean_distance(problem, bundle, layout.group_of_item(problem, anchor))
       else panic("the anchor is another item of its group")
@@ -59,9 +64,6 @@ pub fn likeliest_first(problem: Problem, layout: Layout, bundle: Int, anchors: [
 // Items can only be compared with the confirmed groups that are at hand. If there are none, or if
 // some bundles at hand are apart from them all, those stand in for more groups. Returns the anchors
 // and then an item of each stand-in, which are all apart.
-//
-// The bundle with the most rivals comes first, as it leaves the most room for others. Until a group
-// is confirmed there are no rivals, so it's the largest, or of several, the most certain.
 pub fn with_stand_ins(
   problem: Problem,
   layout: Layout,
@@ -69,19 +71,59 @@ pub fn with_stand_ins(
   take anchors: List<Int>,
   aside: Aside,
 ) -> List<Int> {
-  var ranked = List<((Int, Int, F64), Int)>()
-  for bundle, items in problem.bundles.members {
-    if aside.can_ask(problem.bundles, bundle) and known.is_apart_from_all(items[0], anchors) {
-      rival_count = problem.bundles.rivals[bundle].size
-      ranked.push(
-        ((-rival_count, -items.size, doubt(problem, layout, bundle, Set<Int>())), items[0])
-      )
-    }
+  proved require known.keep_apart(anchors), aside.leaves_some_with_each(problem.bundles, anchors)
+  proved require problem.bundles.are_whole(), problem.bundles.of_item.size == known.item_count()
+  claim (old anchors).is_prefix_of(result) and known.keep_apart(result)
+  claim aside.leaves_some_with_each(problem.bundles, result)
+
+  // No bundle at hand is left out.
+  claim every bundle, items in problem.bundles.members {
+    if aside.leaves_some(problem.bundles, bundle) { known.leave_room(items[0], result) }
   }
 
-  for (_, item) in ranked.sorted_by(((rank, _)) => rank) {
+  candidates = stand_in_order(problem, layout, known, anchors, aside)
+  for at, item in candidates {
+    invariant (old anchors).is_prefix_of(anchors) and known.keep_apart(anchors)
+    invariant aside.leaves_some_with_each(problem.bundles, anchors)
+    invariant every done in candidates[..at] { known.leave_room(done, anchors) }
+
     if known.is_apart_from_all(item, anchors) { anchors.push(item) }
   }
 
   anchors
+}
+
+// The first item of each bundle at hand that's apart from all the anchors. The one with the most
+// rivals comes first, as it leaves the most room for others. Until a group is confirmed there are
+// no rivals, so it's the largest, or of several, the one whose place is most certain.
+fn stand_in_order(
+  problem: Problem,
+  layout: Layout,
+  known: Hints,
+  anchors: [Int],
+  aside: Aside,
+) -> List<Int> {
+  proved require problem.bundles.are_whole()
+  claim aside.leaves_some_with_each(problem.bundles, result)
+  claim every bundle, items in problem.bundles.members {
+    if aside.leaves_some(problem.bundles, bundle) {
+      result.has(items[0]) or known.leave_room(items[0], anchors)
+    }
+  }
+
+  var items = List<Int>()
+  for bundle, members in problem.bundles.members {
+    if aside.can_ask(problem.bundles, bundle) and known.is_apart_from_all(members[0], anchors) {
+      items.push(members[0])
+    }
+  }
+
+  items.sorted_by(item => {
+    bundle = problem.bundles.of_item[item]
+    (
+      -problem.bundles.rivals[bundle].size,
+      -problem.bundles.members[bundle].size,
+      doubt(problem, layout, bundle, Set<Int>()),
+    )
+  })
 }

@@ -68,10 +68,18 @@ pub spec fn Hints.settle(self, item: Int, others: [Int]) -> Bool {
   }
 }
 
-// No item is apart from all the anchors, so one that they all settle is together with one. Until
-// there are anchors, nothing is apart, and any item will do.
+internal spec fn Hints.keep_apart(self, anchors: [Int]) -> Bool {
+  confirmed.are_all_apart(anchors, @links)
+}
+
+// Whether one of the anchors isn't known to be apart from the item.
+internal spec fn Hints.leave_room(self, item: Int, anchors: [Int]) -> Bool {
+  any anchor in anchors { not @links.are_apart(item, anchor) }
+}
+
+// An item that the anchors all settle, and that isn't apart from them all, is together with one.
 pub proof fn placed_items_are_known(hints: Hints, anchors: [Int], a: Int, b: Int) {
-  require anchors.size > 0, hints.anchors.is_empty() or anchors == hints.anchors
+  require hints.keep_apart(anchors), hints.leave_room(a, anchors), hints.leave_room(b, anchors)
   require hints.settle(a, anchors), hints.settle(b, anchors)
   claim hints.relation(a, b) != :unknown
 
@@ -249,6 +257,7 @@ pub fn Hints.retract(edit self, hint: Hint) -> Bool {
 // item that's separate from all but one of them belongs with that one. This adds those joins, and
 // any that they lead to in the same way.
 internal fn Hints.eliminate(edit self, anchors: [Int], max_groups: Int) {
+  proved require @keep_apart(anchors)
   claim @follow_from(old self, max_groups)
 
   if anchors.size != max_groups { return }
@@ -261,9 +270,9 @@ internal fn Hints.eliminate(edit self, anchors: [Int], max_groups: Int) {
 
     [anchor] = anchors.filter(other => @relation(item, other) == :unknown) else continue
     prove every group_of: List<Int> {
-      if is_allowed(group_of, self, max_groups) { obeys(group_of, :join(item, anchor)) }
+      if is_allowed(group_of, old self, max_groups) { obeys(group_of, :join(item, anchor)) }
     } by {
-      has_an_anchor(self, group_of, max_groups, item)
+      has_an_anchor(old self, anchors, group_of, max_groups, item)
     }
 
     waiting.extend(@rival_names(item).keys())
@@ -272,21 +281,28 @@ internal fn Hints.eliminate(edit self, anchors: [Int], max_groups: Int) {
 }
 
 // With as many anchors as groups, each item's group has one.
-proof fn has_an_anchor(hints: Hints, group_of: List<Int>, max_groups: Int, item: Int) {
+proof fn has_an_anchor(
+  hints: Hints,
+  anchors: [Int],
+  group_of: List<Int>,
+  max_groups: Int,
+  item: Int,
+) {
   require is_allowed(group_of, hints, max_groups),
-    hints.anchors.size >= max_groups,
+    hints.keep_apart(anchors),
+    anchors.size >= max_groups,
     0 <= item < group_of.size
-  claim any anchor in hints.anchors {
-    group_of[anchor] == group_of[item] and not hints.links.are_apart(item, anchor)
-  }
+  claim any anchor in anchors { group_of[anchor] == group_of[item] }
 
-  groups = hints.anchors.map(anchor => group_of.get(anchor) else 0)
+  groups = anchors.map(anchor => group_of.get(anchor) else 0)
   if not groups.has(group_of[item]) {
     pigeonhole_in_range(groups + [group_of[item]], group => group, 0, max_groups)
   }
 }
 
 internal fn Hints.is_apart_from_all(self, item: Int, others: [Int]) -> Bool {
+  claim result == not @leave_room(item, others)
+
   others.all(other => @relation(item, other) == :apart)
 }
 

@@ -66,6 +66,26 @@ pub spec fn are_all_settled(hints: Hints, max_groups: Int) -> Bool {
   every question: Question { not question.is_open(hints, max_groups) }
 }
 
+spec fn Question.is_at_hand(self, aside: Aside) -> Bool {
+  not aside.items.has(@item) and not aside.items.has(@other)
+}
+
+// Whether they all agree about every pair at hand.
+spec fn are_settled_at_hand(hints: Hints, max_groups: Int, aside: Aside) -> Bool {
+  every question: Question {
+    if question.is_at_hand(aside) { not question.is_open(hints, max_groups) }
+  }
+}
+
+// Whether a turn tells the truth about what's open.
+internal spec fn Turn.is_true(self, hints: Hints, max_groups: Int, aside: Aside) -> Bool {
+  grouping.exists(hints, max_groups) and match self {
+    :ask(question) => question.is_open(hints, max_groups) and question.is_at_hand(aside)
+    :none_at_hand => not aside.items.is_empty() and are_settled_at_hand(hints, max_groups, aside)
+    :all_settled => are_all_settled(hints, max_groups)
+  }
+}
+
 pub fn next(
   distances: Distances,
   hints: Hints,
@@ -73,11 +93,7 @@ pub fn next(
   aside: Aside,
   options: Options,
 ) -> Turn fails NotFound {
-  claim if succeeds and result is :ask(asked) { asked.is_open(hints, max_groups) }
-  claim if succeeds and result is :all_settled {
-    grouping.exists(hints, max_groups) and are_all_settled(hints, max_groups)
-  }
-
+  claim if succeeds { result.is_true(hints, max_groups, aside) }
   claim if fails NotFound(:too_few_groups(items)) {
     group_limit.is_too_low(max_groups, items, hints)
   }
@@ -97,11 +113,7 @@ pub fn next_in_range(
   aside: Aside,
   options: Options,
 ) -> Turn fails NotFound {
-  claim if succeeds and result is :ask(asked) { asked.is_open(hints, range.highest) }
-  claim if succeeds and result is :all_settled {
-    grouping.exists(hints, range.highest) and are_all_settled(hints, range.highest)
-  }
-
+  claim if succeeds { result.is_true(hints, range.highest, aside) }
   claim if fails NotFound(:too_few_groups(items)) {
     group_limit.is_too_low(range.highest, items, hints)
   }
@@ -128,11 +140,7 @@ fn pick(
   options: Options,
 ) -> Turn fails NotFound {
   proved require problem.is_for(hints, max_groups)
-  claim if succeeds and result is :ask(asked) { asked.is_open(hints, max_groups) }
-  claim if succeeds and result is :all_settled {
-    grouping.exists(hints, max_groups) and are_all_settled(hints, max_groups)
-  }
-
+  claim if succeeds { result.is_true(hints, max_groups, aside) }
   claim never fails NotFound(:too_few_groups(_))
 
   one = grouping.checked(grouping.item_groups(problem.bundles, layout.group_of), hints, max_groups)
@@ -178,7 +186,9 @@ fn open_pair(
   edit budget: Budget,
 ) -> Finding {
   proved require problem.is_for(hints, max_groups), known.follow_from(hints, max_groups)
-  claim if result is :settled { are_all_settled(hints, max_groups) }
+  claim known.follow_from(hints, max_groups)
+  claim if result is :open(question, _) { question.is_at_hand(aside) }
+  claim if result is :settled { are_settled_at_hand(hints, max_groups, aside) }
 
   // What's learned in one pass may confirm more groups, and so raise new questions.
   loop {
@@ -192,7 +202,7 @@ fn open_pair(
     anchors = doubt.with_stand_ins(problem, layout, known, confirmed, aside)
     unplaced = doubt.least_certain_first(problem, layout, known, anchors, aside)
     if unplaced.is_empty() {
-      proof nothing_is_open(hints, known, max_groups, problem.bundles, anchors)
+      proof nothing_is_open(hints, known, max_groups, problem.bundles, anchors, aside)
       return :settled
     }
 
@@ -241,7 +251,10 @@ fn first_open(
   edit budget: Budget,
 ) -> Finding {
   proved require problem.is_for(hints, max_groups), known.follow_from(hints, max_groups)
+  proved require every bundle in doubtful { aside.leaves_some(problem.bundles, bundle) }
+  proved require aside.leaves_some_with_each(problem.bundles, anchors)
   claim known.follow_from(hints, max_groups)
+  claim if result is :open(question, _) { question.is_at_hand(aside) }
 
   var has_given_up = false
   for bundle in doubtful {
@@ -283,6 +296,10 @@ fn first_open(
 // or not it's confirmed. There's one if moving any bundle would change which items at hand are
 // together.
 fn easy_pair(problem: Problem, layout: Layout, known: Hints, aside: Aside) -> Finding {
+  proved require problem.bundles.are_whole()
+  claim result is not :settled
+  claim if result is :open(question, _) { question.is_at_hand(aside) }
+
   var first_items = Map<Int, Int>(), last_items = Map<Int, Int>()
   for bundle, group in layout.group_of {
     if not aside.can_ask(problem.bundles, bundle) { continue }
@@ -309,21 +326,28 @@ fn easy_pair(problem: Problem, layout: Layout, known: Hints, aside: Aside) -> Fi
   :gave_up
 }
 
-// Once no bundle is in doubt about any anchor, no pair of items is in doubt either.
+// Once no bundle at hand is in doubt about any anchor, no pair at hand is in doubt either.
 proof fn nothing_is_open(
   hints: Hints,
   known: Hints,
   max_groups: Int,
   bundles: Bundles,
   anchors: List<Int>,
+  aside: Aside,
 ) {
-  require bundles.are_of(hints), known.follow_from(hints, max_groups)
-  require anchors.size > 0, known.anchors.is_empty() or anchors == known.anchors
-  require every items in bundles.members { known.settle(items[0], anchors) }
-  claim are_all_settled(hints, max_groups)
+  require bundles.are_of(hints), known.follow_from(hints, max_groups), known.keep_apart(anchors)
+  require every bundle, items in bundles.members {
+    if aside.leaves_some(bundles, bundle) {
+      known.settle(items[0], anchors) and known.leave_room(items[0], anchors)
+    }
+  }
 
-  prove every question: Question { not question.is_open(hints, max_groups) } by {
-    if question.is_open(hints, max_groups) {
+  claim are_settled_at_hand(hints, max_groups, aside)
+
+  prove every question: Question {
+    if question.is_at_hand(aside) { not question.is_open(hints, max_groups) }
+  } by {
+    if question.is_at_hand(aside) and question.is_open(hints, max_groups) {
       a = bundles.members[bundles.of_item[question.item]][0]
       b = bundles.members[bundles.of_item[question.other]][0]
       placed_items_are_known(known, anchors, a, b)
@@ -333,6 +357,8 @@ proof fn nothing_is_open(
 
 // The two items at hand that a person should find easiest to compare.
 fn closest_pair(problem: Problem, bundle: Int, confirmed: Int, aside: Aside) -> Question {
+  claim result.is_at_hand(aside)
+
   items = aside.at_hand(problem.bundles.members[bundle])
   others = aside.at_hand(problem.bundles.members[confirmed])
   var best = Question { item: items[0], other: others[0] }, least = F64.infinity()
