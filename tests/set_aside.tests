@@ -1,4 +1,4 @@
-import hinted { Distances, Hint, Hints, NoSuchItem, Question, Turn }
+import hinted { Distances, Hint, Hints, NoSuchItem, Options, Question, Turn }
 import ./samples { limits, line, the_six, three_apart }
 
 fn the_seven() -> Distances { line([0, 3, 9, 11, 17, 20, 24]) }
@@ -87,4 +87,21 @@ test "there's nothing to ask about no items, one item or one group" {
   expect hinted.next_question_without(line([]), Hints.new(0), 2, []) == :all_settled
   expect hinted.next_question_without(line([1]), Hints.new(1), 2, [0]) == :all_settled
   expect hinted.next_question_without(line([1, 2, 3]), Hints.new(3), 1, [0]) == :all_settled
+}
+
+test "a confirmed group isn't asked about through an item that only the limit puts in it" {
+  // Item 2 can only go with 0 and 1, and item 3 is nearer to them than to 4 and 5.
+  expect ask_the_seven(usual + [Hint.separate(2, 4)], [0, 1]) == asks(3, 4)
+}
+
+test "giving up on the items that are set aside isn't passed off as having finished" {
+  // These have just one grouping, but only among items 0, 1 and 2 does that take no search to see.
+  pairs = [(4, 0), (0, 1), (0, 2), (1, 2), (3, 1), (3, 2), (5, 3), (5, 2), (4, 5)]
+  hints = Hints.of(6, pairs.map(((a, b)) => Hint.separate(a, b)))
+  (distances, options) = (line([0, 100, 200, 1, 201, 101]), Options { search_limit: 0 })
+  expect hinted.next_question_without(distances, hints, 3, [3, 4, 5], options) == :none_at_hand
+  expect hinted.next_question_without(distances, hints, 3, [3, 4, 5]) == :all_settled
+
+  // Nor is giving up on those at hand passed off as there being no question about them.
+  expect hinted.next_question_without(distances, hints, 3, [5], options) fails :gave_up
 }

@@ -144,3 +144,34 @@ test "with hardly any search, it's never misled, and only gives up if no item at
     hints.add(question.answer(rng.chance(0.4)))
   }
 }
+
+test "order and repeats don't even break a tie" (case: Case, seed: Int) {
+  var rng = random.new(seed)
+  (distances, hints, limit) = (case.distances(), case.hints(), case.max_groups)
+  set_aside = draw_items(edit rng)
+  if model.groupings(hints.given, limit).is_empty() { return }
+  expect hinted.next_question_without(distances, hints, limit, set_aside)
+    == hinted.next_question_without(distances, hints, limit, Set.of(set_aside).keys().sorted())
+}
+
+test "a curator who can't judge 15 items of 300 sorts the rest, and then those once they're back" {
+  var rng = random.new(1), hints = Hints.new(300), set_aside = List<Int>()
+  (distances, options) = (samples.clouds(300, 3, edit rng), Options { starts: 1 })
+  while hinted.next_question_without(distances, hints, 3, set_aside, options) is :ask(question) {
+    if [question.item, question.other].first_where(item => item % 20 == 0) is some(damaged) {
+      expect not set_aside.has(damaged)
+      set_aside.push(damaged)
+    } else {
+      hints.add(samples.true_hint(question.item, question.other, 3))
+    }
+  }
+
+  expect set_aside.size == 15 and hints.given.size < 2 * 285
+  expect hinted.next_question_without(distances, hints, 3, set_aside, options) == :none_at_hand
+  while hinted.next_question(distances, hints, 3, options) is some(question) {
+    expect set_aside.has(question.item)
+    hints.add(samples.true_hint(question.item, question.other, 3))
+  }
+
+  expect samples.mistakes(hinted.group(distances, hints, 3, options).group_of, 3) == 0
+}
