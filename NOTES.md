@@ -79,7 +79,8 @@
 - If every pair at hand is settled, and the search can't tell whether the others are, the answer is
   `:none_at_hand`.
 - `next_question` may spend `search_limit` twice: on the grouping, and on finding an open pair. With a
-  range, it may spend it once for each limit tried, and once on the pair.
+  range, it may spend it once for each limit tried, and once on the pair. Setting items aside adds no
+  more.
 - There's no least slack. A collection of nothing but duplicates has a largest distance of about 0, so
   it gets next to none.
 - A table's largest distance is taken from both halves, and not from the diagonal.

@@ -43,8 +43,9 @@ demo/main.stet is a longer session.
 | `group(distances, hints, max_groups)` | Returns each item's group, and its placement: `:free`, `:joined` to another item, or `:kept_out` of every other group that it could move to. |
 | `next_question(distances, hints, max_groups)` | Returns a pair to ask about, or none once every pair is settled. |
 | `group_in_range(distances, hints, range)`, `next_question_in_range(distances, hints, range)` | The same, but the package chooses the limit, as shown below. |
+| `next_question_without(distances, hints, max_groups, set_aside)`, `next_question_in_range_without(distances, hints, range, set_aside)` | Asks about none of the items that you've set aside, as shown below. |
 
-The last four need distances and hints for the same number of items. They never fail with a
+The last six need distances and hints for the same number of items. They never fail with a
 contradiction, but may fail with `NotFound`:
 - `:too_few_groups(items)`: it's certain that the hints about these items need more groups.
 - `:gave_up`: the search reached its limit, so there may or may not be an answer.
@@ -52,7 +53,7 @@ contradiction, but may fail with `NotFound`:
 With many separations and few joins, a run of questions can end in `:gave_up`. Your hints are intact,
 and `group` is then still worth calling, though it may give up too.
 
-All four take `Options { seed, starts, search_limit }` as a last argument.
+All six take `Options { seed, starts, search_limit }` as a last argument.
 
 A placement is forced, and so not `:free`, when the item has at least one move that counts, and every
 such move breaks a hint. A move counts only if it changes which items are together. So moving an item
@@ -111,6 +112,65 @@ A `Choice` has the `grouping`, its `limit`, its `score`, the items' `fits`, and 
 
 **The score is only a guide.** It tends to merge kinds that overlap or are rare, and it seldom picks
 one group. If you get too few groups, raise `lowest`.
+
+## Setting items aside
+If you can't judge an item, because it's damaged or out on loan, name it when you ask for a question.
+The others are *at hand*.
+
+```stet
+import curate/hinted { Distances, Hints }
+
+fn main() {
+  years = [1900.0, 1903.0, 1909.0, 1911.0, 1917.0, 1920.0, 1924.0]
+  distances = Distances.by(years.size, (a, b) => (years[a] - years[b]).abs())
+  var hints = Hints.of(years.size, [:join(0, 1), :join(4, 5), :separate(0, 5)])
+  var set_aside = List<Int>()
+
+  // This asks whether 3 goes with 1, whether 2 goes with 1, and whether 6 goes with 5.
+  loop {
+    match hinted.next_question_without(distances, hints, 2, set_aside) {
+      :ask(question) => {
+        Console.print("Does {question.item} go with {question.other}?")
+        if question.item == 3 or question.other == 3 {
+          set_aside.push(3)  // It's out on loan, so the curator gives no answer.
+        } else {
+          hints.add(question.answer((question.item < 4) == (question.other < 4)))
+        }
+      }
+      :none_at_hand => {
+        Console.print("The rest has to wait for {set_aside}.")  // The rest has to wait for [3].
+        break
+      }
+      :all_settled => break
+    }
+  }
+
+  // Item 3 is back.
+  if hinted.next_question(distances, hints, 2) is some(question) {
+    Console.print("Does {question.item} go with {question.other}?")  // Does 3 go with 2?
+  }
+}
+```
+
+The list applies to that call alone, and its order and repeats don't matter. A number that names no item
+is refused with `NoSuchItem`. Both calls return a `Turn`:
+- `:ask(question)`: both of its items are at hand.
+- `:none_at_hand`: every pair at hand is settled, but you may not have finished. A pair with an item
+  that's set aside is still open, or the search couldn't tell.
+- `:all_settled`: every pair is settled, so bringing the items back would raise no question.
+
+Items that are set aside are still grouped, and count in scores, doubt and likeliness. Your hints about
+them still hold. The question is picked as usual, except that:
+- It's the closest pair at hand of its two sets of joined items.
+- A set with no item at hand is passed over for the next least certain, and a confirmed group with none
+  for the next likeliest.
+- Until a group is confirmed, the set that stands in for one has an item at hand. Its size counts all of
+  its items.
+- If that gives no question, any other open pair at hand is asked.
+
+Asking takes about as long as it does with nothing set aside. The exception is when the easy questions
+are all set aside, and it takes a search to decide each of the others. That has the same `search_limit`,
+and may end in `:gave_up`.
 
 ## Distances that are off by rounding
 The *slack* is one millionth of the largest finite distance, and never more than 0.000001.
@@ -201,6 +261,16 @@ With a range:
   that the single limit gives. That the scores and fits follow the formula is only tested.
 - It fails only if each of those limits does, and then as the last one does.
 
+With items set aside, under a single limit or a range's highest:
+- A question never names an item that's set aside.
+- `:none_at_hand` only comes when something is set aside, and all the groupings that obey the hints and
+  the limit agree about every pair at hand. `:all_settled` only comes when they agree about every pair.
+- The call fails with `NoSuchItem` exactly when a number names no item, and it names such a number.
+  Otherwise, what's said above of `:too_few_groups` holds too.
+
+Setting an item aside can't change a grouping, a mark, a confirmed group or a later question, since the
+calls only read their arguments and keep nothing. The compiler checks that.
+
 ## What's checked on every call
 What the searches rule out is proved, but what they find isn't. It's proved that what they find passes
 these checks, which panic otherwise.
@@ -209,7 +279,7 @@ these checks, which panic otherwise.
   of a refused separation, or of the earliest separation that a refused join conflicts with.
 - For each of a question's two answers, there's a grouping that obeys it, the hints and the limit on
   groups. So earlier answers don't settle it.
-- When there's no question left, there is a grouping.
+- When there's no question left, or none at hand, there is a grouping.
 
 ## What's only tested
 Against slow models, on a few items:
@@ -222,10 +292,16 @@ Against slow models, on a few items:
 - A contradiction's chain is a shortest one, and confirmed groups only grow as hints are added.
 - No move or swap improves a result, and one more start never makes it worse.
 - With a range, scores and fits follow the formula, and the question is weighed in the chosen grouping.
+- With items set aside, the question is picked by the rules above, and there is one if a pair at hand is
+  open. The answer is `:all_settled` if no pair is. Even with hardly any search, it doesn't give up if a
+  move would change which items at hand are together.
 
-On drawn hints: saving and loading them as above gives the same hints and confirmed groups.
+On drawn hints: saving and loading them as above gives the same hints and confirmed groups. The order
+and repeats of the items that are set aside don't matter, and with none, `next_question_without` asks
+what `next_question` does.
 
 By examples: that each start and the seed count, giving up, rows of the wrong size, the messages, how
 good the groupings and questions are, and that large sets of joined items don't slow it down. Also that
-a bad range is refused, that asking with a range fails as grouping does, and that a range takes little
-longer than its limits do. Its memory was only measured by hand.
+a bad range is refused, that asking with a range fails as grouping does, that a range takes little
+longer than its limits do, and that setting items aside adds little time. A range's memory was only
+measured by hand.
