@@ -230,20 +230,22 @@ Memory and time grow with the square of the number of items. With ten groups, a 
 separations add to it, and a search that reaches the default limit took another 1 to 30 s.
 
 ## What's proved
-These cover the calls that return or fail. That no call panics or runs forever is only tested, and
-so is that a search doesn't end in `:gave_up` when it needn't.
+The proofs say that an answer is true, and not that you'll get one. A search may end in `:gave_up` though
+there's an answer, and in a large collection even simple hints can cause that. That calls end, and don't
+panic, is only tested.
+
+A pair is *settled* when all the groupings that obey the hints and the limit agree about it.
 - The accepted hints never contradict each other, and a refused hint changes nothing.
 - `relation` says together or apart exactly when every grouping that obeys the hints agrees.
-- Items of one confirmed group are together, and items of different ones are apart, in that sense.
-  Each has every item that's together with it. Once there's a separation, some group is confirmed,
-  and no item is apart from all of them.
+- A confirmed group is a whole set of joined items, and the hints keep it apart from every other
+  confirmed group. Once there's a separation, some group is confirmed, and no item is apart from all
+  of them.
 - `retract` removes just that hint's copies, returns whether there were any, and keeps the number of
   items.
 - After `:too_few_groups(items)`, no grouping within the limit obeys the hints, or even just the
   hints among those items. Fewer items may be enough to show that.
 - If more groups are confirmed than allowed, `group` and `next_question` fail with `:too_few_groups`.
-- `next_question` returns none only when all the groupings that obey the hints and the limit agree
-  about every pair.
+- `next_question` returns none only when every pair is settled.
 - A placement is marked as forced exactly when the item has a move within the limit that would change
   which items are together, and every such move breaks a hint. It's then `:joined` if a hint joins it
   to another item, and otherwise `:kept_out`.
@@ -255,16 +257,18 @@ so is that a search doesn't end in `:gave_up` when it needn't.
 With a range:
 - What this section and the next say of `group` and `next_question` holds too, with `highest` as the
   limit.
-- `group_in_range` reports just the limits that are to be tried, in order. Each has the number of groups
-  that the single limit gives and the package's score for them, or else that limit's failure.
+- `group_in_range` reports `lowest`, and then each higher limit up to `highest` or the number of sets of
+  joined items, whichever is less. For each, it says how many groups `group` gives and their score, or
+  else how `group` fails.
 - It chooses the lowest limit whose score is within 0.000000001 of the best, and returns the groups
-  that the single limit gives. That the scores and fits follow the formula is only tested.
+  that `group` gives with that limit. That the scores and fits follow the formula is only tested.
 - It fails only if each of those limits does, and then as the last one does.
 
 With items set aside, under a single limit or a range's highest:
 - A question never names an item that's set aside.
-- `:none_at_hand` only comes when something is set aside, and all the groupings that obey the hints and
-  the limit agree about every pair at hand. `:all_settled` only comes when they agree about every pair.
+- `:all_settled` only comes when every pair is settled.
+- `:none_at_hand` only comes when something is set aside, and every pair at hand is settled. It doesn't
+  promise a question once the items are back.
 - The call fails with `NoSuchItem` exactly when a number names no item, and it names such a number.
   Otherwise, what's said above of `:too_few_groups` holds too.
 
@@ -272,8 +276,8 @@ Setting an item aside can't change a grouping, a mark, a confirmed group or a la
 calls only read their arguments and keep nothing. The compiler checks that.
 
 ## What's checked on every call
-What the searches rule out is proved, but what they find isn't. It's proved that what they find passes
-these checks, which panic otherwise.
+The package tests what it finds against these rules, and panics if one is broken. It's proved that no
+answer which breaks them is returned. That it never has to panic is only tested.
 - A grouping has every item, obeys every hint, and has no more groups than allowed.
 - A contradiction's chain is made of the given hints and the refused one. It runs between the items
   of a refused separation, or of the earliest separation that a refused join conflicts with.
