@@ -56,3 +56,60 @@ README.md or NOTES.md allows each of these, so I don't count them as bugs.
 3. **Should a confirmed group that's set aside stop others from being confirmed?** I had 150 items of five
    clear kinds, separated 0 from 1, and set 0 aside. Sorting the rest took 305 answers, and still only two
    groups were confirmed. A session from no hints, with nothing set aside, took 232 and confirmed all five.
+
+## 2027-01-08, of a2222cf
+One more bug, which also costs time. I saw no wrong answer and no panic. The code is as it was for the review
+above, so that one's bug and gaps are still open.
+
+### What I tried
+I looked where that review didn't, through callers that aren't committed, with default options but for the seed.
+- Which question comes first, in 20,000 cases of 8 to 30 items, against a model of my own. They had ranges,
+  items set aside, ties and huge distances. In about 16,000 the rules name the question, and it was always
+  one that they allow. In the rest it was open and at hand, or there was rightly none. With a single limit,
+  no move of an item or a joined set improved the grouping.
+- 420 collections of 600 items of known kinds, in even and very uneven sizes, with plain and squared
+  distances, with true hints, and with a huge distance between kinds. Each came back exactly.
+- Times with many huge distances, where that review had one far item. Also with limits of 200 to 2,500,
+  up to a million separations, exact duplicates, and places that span many orders of magnitude.
+
+### Bug: a huge distance for "too far to measure" takes minutes to group
+Distances have to be finite. So a caller writes a huge number for a pair that's out of reach, or that
+wasn't measured. Here the items lie on a line, and there are no hints.
+
+```stet
+n = 3000
+far = 1e30
+distances = Distances.by(n, (a, b) => if b - a > n / 8 { far } else { F64(b - a) })
+grouping = hinted.group(distances, Hints.new(n), 10)
+```
+
+**It should take about a second.** README.md allows any finite distance, says that time grows with the
+square of the number of items, and gives 0.2 s for 2,000 and 6 to 27 s for 10,000. With `far = 1e6` the call
+takes 0.8 s, and gives the same kind of answer: ten runs of about 300 items, none with a far pair.
+
+**It took 165 s, and `next_question` took 169 s.** Both did answer, and the grouping was good. The time grows
+with about the cube of the number of items:
+
+| Items | `far = 1e6` | `far = 1e30` |
+|-|-|-|
+| 1,000 | 0.09 s | 6 s |
+| 2,000 | 0.4 s | 52 s |
+| 3,000 | 0.8 s | 165 s |
+| 4,000 | 1.3 s | 370 s |
+
+For 2,000 items, it took 0.4 s with 1e15, 8 s with 1e18, and 39 s with `F64.max_value()`.
+
+It needs neither a line nor many far pairs. I had 2,000 random points of ten kinds in four dimensions, which
+took 0.15 s. With 4,000 random pairs of the two million set to 1e30 they took 59 s, with those set to 1e18
+40 s, and with just 100 pairs at 1e30, 8 s. (The pairs were drawn afresh for each.) It stayed fast where the
+huge distances lay only between clear kinds.
+
+### Gaps for the owner to decide
+README.md allows both, so I don't count them as bugs.
+1. **Should matching two catalogues take minutes?** Each lists the same 1,000 things once, so every pair
+   within a catalogue is separated, and the limit is 1,000. `group` took 219 s, against 3.5 s with no hints.
+   With 250 things it took 4.5 s, and with 500, 29 s. README.md only says that more groups and separations
+   add to the time.
+2. **Should a large import of true separations leave no way to go on asking?** I had 5,000 items of five
+   kinds, 100,000 random true separations, no joins, and the limit 5. `group` answered in 3.6 s, but the
+   first question failed with `:gave_up` after 16 s. The curator can't tell whether anything is left to ask.
