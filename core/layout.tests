@@ -1,4 +1,5 @@
 import random
+import ./hint { Hint }
 import ./hints { Hints }
 
 // The cost, straight from its definition.
@@ -39,15 +40,44 @@ fn moved_with_rivals(bundles: Bundles, before: [Int], bundle: Int, to: Int) -> L
 }
 
 // People write a huge number for "nothing alike", which swamps any sum that it's added to.
-type Scale = even | with_huge | with_ties
+type Scale = even | with_huge | with_ties | with_every_size
 
 fn random_distance(edit rng: random.Rng, scale: Scale) -> F64 {
   match scale {
     :even => rng.float()
     :with_huge => if rng.chance(0.03) { 1e30 } else { rng.float() }
     :with_ties => F64(rng.below(2))
+    :with_every_size => 10.0.powi(rng.below(40)) * rng.float()
   }
 }
+
+// A sum that's wrong makes moves look helpful that aren't, and hides those that are.
+test "a layout's sums stay true, whatever has passed through them" (seed: u32, scale: Scale) {
+  var rng = random.new(seed)
+  (count, group_count) = (rng.between(2, 40), rng.between(2, 4))
+  distances = Distances.by(count, (_, _) => random_distance(edit rng, scale))
+  joins = List.filled_by(rng.below(count / 2), _ => Hint.join(rng.below(count), rng.below(count)))
+  bundles = Bundles.of(Hints.of(count, joins))
+  problem = Problem.new(distances, bundles, group_count)
+  var layout = Layout.of(problem, bundles.members.map(_ => rng.below(group_count)))
+  for _ in 0..100 {
+    bundle = rng.below(bundles.count())
+    layout.move(
+      problem,
+      bundle,
+      (layout.group_of[bundle] + rng.between(1, group_count - 1)) % group_count,
+    )
+    fresh = Layout.of(problem, layout.group_of)
+    for group in 0..group_count {
+      expect is_close(layout.tallies[group].cost(), fresh.tallies[group].cost())
+      for item in 0..count {
+        expect is_close(layout.sum_to(group, [item]), fresh.sum_to(group, [item]))
+      }
+    }
+  }
+}
+
+fn is_close(found: F64, right: F64) -> Bool { (found - right).abs() <= right * 1e-11 }
 
 test "no move or swap beats an improved layout" (seed: u32, scale: Scale) {
   expect_no_better_change(seed, scale)
