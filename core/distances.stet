@@ -103,6 +103,17 @@ internal fn Distances.to_earlier(self, item: Int) -> [F64] {
   @triangle[row_start(item)..row_start(item) + item]
 }
 
+// The sum of the distances to these items from each item.
+internal fn Distances.sums_to(self, items: [Int]) -> List<F64> {
+  var sums = List.filled(@item_count, 0.0)
+  for item in items {
+    for earlier, distance in @to_earlier(item) { sums[earlier] += distance }
+    for later in item + 1..@item_count { sums[later] += @triangle[row_start(later) + item] }
+  }
+
+  sums
+}
+
 // How far a distance may be below zero, or a table's two entries for any pair from each other.
 fn slack_for(largest: F64) -> F64 { min(largest * rounding, max_slack) }
 

@@ -6,6 +6,7 @@
 import ./bundles { Bundles }
 import ./distances { Distances }
 import ./hints { Hints }
+import ./sums { Sums }
 
 // What stays the same from one layout to the next.
 pub type Problem {
@@ -107,8 +108,7 @@ pub type Layout {
   // Each bundle's group.
   pub readonly group_of: List<Int>,
   tallies: List<Tally>,
-  // For each group, the sum of the distances to its items from each item.
-  to_group: List<List<F64>>,
+  to_group: List<Sums>,
 }
 
 pub fn Layout.of(problem: Problem, take group_of: List<Int>) -> Layout {
@@ -126,7 +126,15 @@ pub fn Layout.of(problem: Problem, take group_of: List<Int>) -> Layout {
     tallies[own] = tallies[own].plus(Tally { size: 1, within: 0.0 }, sums[own])
   }
 
-  Layout { group_of, tallies, to_group }
+  var items_in = List.filled(problem.group_count, List<Int>())
+  for bundle, group in group_of { items_in[group].extend(problem.bundles.members[bundle]) }
+  Layout {
+    group_of,
+    tallies,
+    to_group: List.filled_by(problem.group_count, group => {
+      Sums.new(items_in[group].take(), to_group[group].take())
+    }),
+  }
 }
 
 pub fn Layout.cost(self) -> F64 { @tallies.sum(tally => tally.cost()) }
@@ -149,37 +157,38 @@ pub fn Layout.mean_distance(self, problem: Problem, bundle: Int, group: Int) -> 
 // none if there aren't any.
 pub fn Layout.mean_to_others(self, item: Int, own: Int, group: Int) -> F64? {
   others = @tallies[group].size - (if group == own { 1 } else { 0 })
-  if others == 0 { none } else { @to_group[group][item] / F64(others) }
+  if others == 0 { none } else { @to_group[group].from_item[item] / F64(others) }
 }
 
+fn Layout.group_costs(self) -> List<F64> { @tallies.map(tally => tally.cost()) }
+
 // Groups that cost the same are left out, so that a huge one can't hide a gain among the others.
-fn Layout.beats(self, other: Layout) -> Bool {
+fn are_lower(costs: [F64], others: [F64]) -> Bool {
   var before = 0.0, after = 0.0
-  for group, tally in @tallies {
-    if tally.cost() == other.tallies[group].cost() { continue }
-    before += other.tallies[group].cost()
-    after += tally.cost()
+  for group, cost in costs {
+    if cost == others[group] { continue }
+    before += others[group]
+    after += cost
   }
 
-  before - after > before * least_gain / 2.0
+  after < before
 }
 
 // Moves and swaps bundles until that no longer lowers the cost. If the start keeps rivals apart, so
 // does the result.
 pub fn improve(problem: Problem, take start: List<Int>) -> Layout {
-  var best = Layout.of(problem, start), limit = moves_per_bundle * problem.bundles.count()
-  while limit > 0 {
-    var trial = copy best
-    moves = trial.descend(problem, limit)
-    if moves == 0 { break }
+  var layout = Layout.of(problem, start)
+  limit = moves_per_bundle * problem.bundles.count()
+  loop {
+    before = layout.group_costs()
+    moves = layout.descend(problem, limit)
+    if moves == 0 { return layout }
 
-    // Running sums drift, most of all when a huge distance passes through one. So a round of moves
-    // only counts if fresh sums agree that it helped, and otherwise a shorter round is tried.
-    fresh = Layout.of(problem, trial.group_of)
-    if fresh.beats(best) { best = fresh } else { limit = moves / 2 }
+    // Running sums drift a little with each move. So a round that's cut short only leads to another
+    // if fresh sums agree that it helped, which rules out going in circles.
+    layout = Layout.of(problem, layout.group_of)
+    if moves < limit or not are_lower(layout.group_costs(), before) { return layout }
   }
-
-  best
 }
 
 // Brings a first guess closer to keeping rivals apart, by fining each pair that shares a group and
@@ -320,11 +329,7 @@ fn Layout.traded(self, problem: Problem, group: Int, out: Part, into: Part, acro
 
   // The subtraction lost too many digits, as it does when two rivals are hugely far apart.
   gone = Set.of(out.items)
-  var staying = List<Int>()
-  for item, bundle in problem.bundles.of_item {
-    if @group_of[bundle] == group and not gone.has(item) { staying.push(item) }
-  }
-
+  staying = @to_group[group].items.filter(item => not gone.has(item))
   rest.plus(into.tally, sum_between(problem.distances, into.items, staying))
 }
 
@@ -347,22 +352,17 @@ fn sum_between(distances: Distances, these: [Int], those: [Int]) -> F64 {
 }
 
 fn Layout.sum_to(self, group: Int, items: [Int]) -> F64 {
-  items.sum(item => @to_group[group][item])
+  items.sum(item => @to_group[group].from_item[item])
 }
 
 fn Layout.move(edit self, problem: Problem, bundle: Int, to: Int) {
   items = problem.bundles.members[bundle]
-  part = Tally { size: items.size, within: problem.inner[bundle] }
   from = replace(edit @group_of[bundle], to)
-  @tallies[from] = @tallies[from].minus(part, @sum_to(from, items))
-  @tallies[to] = @tallies[to].plus(part, @sum_to(to, items))
-  @to_group.edit_two(from, to, (edit left, edit entered) => {
-    for item in items {
-      for other in 0..left.size {
-        distance = problem.distances.between(item, other)
-        left[other] -= distance
-        entered[other] += distance
-      }
-    }
-  })
+  to_items = problem.distances.sums_to(items)
+  @to_group[from].remove(problem.distances, items, to_items)
+  @to_group[to].add(items, to_items)
+  for group in [from, to] {
+    own = @to_group[group].items
+    @tallies[group] = Tally { size: own.size, within: @sum_to(group, own) / 2.0 }
+  }
 }
