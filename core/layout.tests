@@ -15,6 +15,32 @@ fn plain_cost(problem: Problem, group_of: [Int]) -> F64 {
   cost
 }
 
+// Whether a change lowers the cost by more than a billionth of the terms that it touches. The
+// others are left out, however huge they are.
+fn is_a_gain(problem: Problem, before: [Int], after: [Int]) -> Bool {
+  of_item = problem.bundles.of_item
+  (old_groups, new_groups) =
+    (of_item.map(bundle => before[bundle]), of_item.map(bundle => after[bundle]))
+  (old_sizes, new_sizes) = (
+    old_groups.map(group => old_groups.count(other => other == group)),
+    new_groups.map(group => new_groups.count(other => other == group)),
+  )
+  var gain = 0.0, touched = 0.0
+  for a in 0..of_item.size {
+    for b in 0..a {
+      stays = old_groups[a] == new_groups[a] and old_groups[b] == new_groups[b]
+      if stays and old_sizes[a] == new_sizes[a] { continue }
+      distance = problem.distances.between(a, b)
+      was = if old_groups[a] == old_groups[b] { distance / F64(old_sizes[a]) } else { 0.0 }
+      now = if new_groups[a] == new_groups[b] { distance / F64(new_sizes[a]) } else { 0.0 }
+      gain += was - now
+      touched += was + now
+    }
+  }
+
+  gain > touched * 1e-9
+}
+
 fn keeps_rivals_apart(bundles: Bundles, group_of: [Int]) -> Bool {
   for bundle, rivals in bundles.rivals {
     if rivals.any(rival => group_of[rival] == group_of[bundle]) { return false }
@@ -91,6 +117,10 @@ test "a group with a huge cost doesn't stop the others from improving" {
   expect_no_better_change(4266685278, :with_huge)
 }
 
+test "a huge distance that a swap doesn't touch never hides its gain" {
+  expect_no_better_change(u32(each(0..2000)), each(Scale.with_huge, Scale.with_every_size))
+}
+
 test "no move or swap beats an improved layout that has large bundles" {
   expect_no_better_change(u32(each(0..15)), each(Scale.all), large_count: each(1, 2))
 }
@@ -127,6 +157,7 @@ fn expect_no_better_change(seed: u32, scale: Scale, large_count: Size = 0) {
     for group in 0..group_count {
       moved = moved_with_rivals(bundles, layout.group_of, bundle, group)
       expect plain_cost(problem, moved) >= cost * (1.0 - 1e-9)
+      expect not is_a_gain(problem, layout.group_of, moved)
     }
   }
 }

@@ -38,3 +38,20 @@ test "a group with a huge cost doesn't stop the best start from being kept" {
 
   expect costs[1] < costs[0]
 }
+
+test "however far off two items are, the rest are grouped as well as without them" {
+  seed = each(0..40)
+  var rng = random.new(seed)
+  (count, limit) = (model.item_count, rng.between(2, 4))
+  (unit, far) = (10.0.powi(-rng.below(200)), each(1e18, 1e30, F64.max_value()))
+  rows = samples.scattered(count, edit rng)
+
+  // The two are joined, and far from each other too, so their group's cost is huge.
+  distances = Distances.by(count + 2, (a, b) => if b >= count { far } else { rows[a][b] * unit })
+  hints = Hints.of(count + 2, [:join(count, count + 1)])
+  group_of = hinted.group(distances, hints, limit + 1, Options { seed, starts: 200 }).group_of
+  expect not group_of[..count].has(group_of[count])
+
+  cost = model.cost(rows, group_of[..count])
+  expect model.groupings([], limit).all(way => model.cost(rows, way) >= cost * (1.0 - 1e-9))
+}
