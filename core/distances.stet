@@ -1,7 +1,7 @@
 // How far each item is from each other.
 
-// Each pair is kept once, as a fraction of the largest distance. So the unit makes no difference,
-// and no sum of distances can overflow.
+// Each pair is kept once, and scaled so that the largest distance is `top`. So the unit makes no
+// difference.
 pub type Distances { pub readonly item_count: Size, triangle: List<F64> }
 
 pub type BadDistances =
@@ -20,6 +20,10 @@ BadDistances is Shown {
     }
   }
 }
+
+// No sum of distances this large can overflow, and far smaller ones still keep all their digits. A
+// float under 1e-308 would lose some, and is many times slower to work with.
+const top = 2.0.powi(900)
 
 // How far off a distance can be by rounding, even in an F32.
 const rounding = 1e-6
@@ -48,7 +52,7 @@ pub fn Distances.by(item_count: Size, measure: fn(Int, Int) -> F64) -> Distances
   for b in 0..item_count {
     for a, edit distance in triangle[row_start(b)..row_start(b) + b] {
       if not is_distance(distance, slack) { fail BadDistances.not_a_distance(a, b) }
-      if largest > 0.0 { distance = at_least_zero(distance) / largest }
+      if largest > 0.0 { distance = scaled(at_least_zero(distance), largest) }
     }
   }
 
@@ -112,6 +116,11 @@ internal fn Distances.sums_to(self, items: [Int]) -> List<F64> {
   }
 
   sums
+}
+
+// The order of the steps keeps each of them from underflowing.
+fn scaled(distance: F64, largest: F64) -> F64 {
+  if largest < 1.0 { distance / largest * top } else { distance / (largest / top) }
 }
 
 // How far a distance may be below zero, or a table's two entries for any pair from each other.

@@ -6,12 +6,12 @@ test "a table and a function give the same distances, whatever the unit" {
   by_table = Distances.of_rows(places.map(a => places.map(b => (a - b).abs())))
   for a, here in places {
     for b, there in places {
-      expect by_table.between(a, b) == (here - there).abs() / 4.0
+      expect by_table.between(a, b) == (here - there).abs() / 4.0 * top
       expect by_function.between(a, b) == by_table.between(a, b)
     }
   }
 
-  expect by_table.to_earlier(2) == [1.0, 0.75]
+  expect by_table.to_earlier(2) == [top, 0.75 * top]
 }
 
 test "there may be no items, or no distance between them" {
@@ -131,10 +131,14 @@ fn table_faults(rows: [List<F64>]) -> List<BadDistances> {
   faults
 }
 
-// Whether each of these entries was kept as a fraction of the largest, or as 0 if it's negative.
+// Whether each of these entries was kept in proportion to the largest, or as 0 if it's negative.
 fn keeps_entries(distances: Distances, rows: [List<F64>], pairs: [(Int, Int)]) -> Bool {
+  largest = largest_among(rows, pairs)
+
+  // A power of two changes no digit, and keeps the quotient from underflowing.
+  lift = if largest > 1e100 { 2.0.powi(200) } else { 1.0 }
   pairs.all(((a, b)) => {
-    kept = if rows[a][b] > 0.0 { rows[a][b] / largest_among(rows, pairs) } else { 0.0 }
+    kept = if rows[a][b] > 0.0 { rows[a][b] / (largest / lift) * (top / lift) } else { 0.0 }
     distances.between(a, b) == kept
   })
 }

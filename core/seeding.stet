@@ -15,16 +15,18 @@ pub fn guess(problem: Problem, edit rng: random.Rng) -> List<Int> {
 
   var nearest = distances_from(problem, rng.below(bundles.of_item.size))
   for group in 1..problem.group_count {
-    weights = nearest.map(distance => distance * distance)
-    var tries = List<List<F64>>()
-    for _ in 0..tries_per_seed {
-      if rng.weighted(weights) is some(bundle) {
-        tries.push(distances_from(problem, bundles.members[bundle][0]))
-      }
-    }
+    farthest = nearest.max() else panic("there's a bundle")
+    if farthest == 0.0 { break }
 
-    // There are no tries if every bundle is already right on a seed.
-    best = tries.min_by(tried => total_if_added(problem, nearest, tried)) else break
+    // Squares of the distances themselves could overflow or vanish.
+    weights = nearest.map(distance => (distance / farthest).powi(2))
+    tries = List.filled_by(tries_per_seed, _ => {
+      bundle = rng.weighted(weights) else panic("the farthest bundle weighs 1")
+      distances_from(problem, bundles.members[bundle][0])
+    })
+
+    best =
+      tries.min_by(tried => total_if_added(problem, nearest, tried)) else panic("there are tries")
     for bundle, distance in best {
       if distance < nearest[bundle] { (nearest[bundle], group_of[bundle]) = (distance, group) }
     }
