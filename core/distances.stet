@@ -2,7 +2,12 @@
 
 // Each pair is kept once, and scaled so that the largest distance is `top`. So the unit makes no
 // difference.
-pub type Distances { pub readonly item_count: Size, triangle: List<F64> }
+pub type Distances {
+  pub readonly item_count: Size,
+  triangle: List<F64>,
+  // The least distance that isn't 0, or `top` if there's none.
+  internal readonly least: F64,
+}
 
 pub type BadDistances =
   | wrong_row_size(Int)
@@ -35,7 +40,7 @@ const max_slack = 0.000001
 // the triangle inequality.
 pub fn Distances.by(item_count: Size, measure: fn(Int, Int) -> F64) -> Distances
     fails BadDistances {
-  var triangle = List<F64>(), largest = 0.0
+  var triangle = List<F64>(), largest = 0.0, least = top
   triangle.reserve_exact(row_start(item_count))
   for b in 0..item_count {
     for a in 0..b {
@@ -53,10 +58,11 @@ pub fn Distances.by(item_count: Size, measure: fn(Int, Int) -> F64) -> Distances
     for a, edit distance in triangle[row_start(b)..row_start(b) + b] {
       if not is_distance(distance, slack) { fail BadDistances.not_a_distance(a, b) }
       if largest > 0.0 { distance = scaled(at_least_zero(distance), largest) }
+      if 0.0 < distance < least { least = distance }
     }
   }
 
-  Distances { item_count, triangle }
+  Distances { item_count, triangle, least }
 }
 
 // Reads a square table. One that isn't symmetric, or doesn't have zeros on its diagonal, is more

@@ -5,6 +5,7 @@
 
 import ./bundles { Bundles }
 import ./distances { Distances }
+import ./gain { Gain }
 import ./hints { Hints }
 import ./sums { Sums }
 
@@ -87,21 +88,14 @@ fn Tally.cost(self) -> F64 {
   if @size == 0 { 0.0 } else { @within / F64(@size) }
 }
 
-// `between` is the sum of the distances from each item of the part to each of this set.
-fn Tally.plus(self, part: Tally, between: F64) -> Tally {
-  Tally { size: @size + part.size, within: @within + between + part.within }
-}
-
-// The part is in this set, so `between` counts each of its own pairs twice.
-fn Tally.minus(self, part: Tally, between: F64) -> Tally {
-  Tally { size: @size - part.size, within: @within - between + part.within }
-}
-
-// How much of a change in this set's cost may be only rounding. When most of a large set leaves,
-// the error in its sum stays behind, and is shared among fewer items.
-fn Tally.rounding(self, after: Tally) -> F64 {
-  size = if after.size == 0 { @size } else { min(@size, after.size) }
-  Tally { size, within: @within }.cost() * least_gain
+// How much less the set costs if its size grows by this much, and its sum loses and gains these
+// amounts. While the size stays the same, the rest of the sum plays no part, however huge it is.
+fn Tally.gain(self, growth: Int, lost: F64, added: F64) -> Gain {
+  if @size + growth == 0 { return Gain.of(@cost()) }
+  diluted = @cost() * F64(growth)
+  Gain { amount: diluted + lost - added, scale: diluted.abs() + lost + added }.shared_by(
+    @size + growth
+  )
 }
 
 pub type Layout {
@@ -123,7 +117,7 @@ pub fn Layout.of(problem: Problem, take group_of: List<Int>) -> Layout {
     for group, sum in sums { to_group[group][item] = sum }
     edit column = to_group[own][..item]
     for earlier, distance in row { column[earlier] += distance }
-    tallies[own] = tallies[own].plus(Tally { size: 1, within: 0.0 }, sums[own])
+    tallies[own] = Tally { size: tallies[own].size + 1, within: tallies[own].within + sums[own] }
   }
 
   var items_in = List.filled(problem.group_count, List<Int>())
@@ -160,18 +154,17 @@ pub fn Layout.mean_to_others(self, item: Int, own: Int, group: Int) -> F64? {
   if others == 0 { none } else { @to_group[group].from_item[item] / F64(others) }
 }
 
-fn Layout.group_costs(self) -> List<F64> { @tallies.map(tally => tally.cost()) }
+// What each group costs, with the highest last.
+fn Layout.group_costs(self) -> List<F64> { @tallies.map(tally => tally.cost()).sorted() }
 
-// Groups that cost the same are left out, so that a huge one can't hide a gain among the others.
+pub fn Layout.beats(self, other: Layout) -> Bool { are_lower(@group_costs(), other.group_costs()) }
+
+// The highest costs are left out while they're the same in both, so that a huge one can't hide a
+// gain among the others.
 fn are_lower(costs: [F64], others: [F64]) -> Bool {
-  var before = 0.0, after = 0.0
-  for group, cost in costs {
-    if cost == others[group] { continue }
-    before += others[group]
-    after += cost
-  }
-
-  after < before
+  var count = costs.size
+  while count > 0 and costs[count - 1] == others[count - 1] { count -= 1 }
+  costs[..count].sum() < others[..count].sum()
 }
 
 // Moves and swaps bundles until that no longer lowers the cost. If the start keeps rivals apart, so
@@ -215,9 +208,6 @@ const sweeps_per_fine = 10
 // How long a round of moves may go on before its sums are worked out afresh.
 const moves_per_bundle = 4
 
-// A gain that's a smaller part of the cost than this may be only rounding.
-const least_gain = 1e-10
-
 // Makes changes that lower the cost, up to a limit, and returns how many it made. Swaps take longer
 // to weigh, so they wait until no single move helps.
 fn Layout.descend(edit self, problem: Problem, limit: Int) -> Int {
@@ -248,22 +238,20 @@ fn Layout.move_bundles(edit self, problem: Problem, limit: Int, fine: F64) -> In
 
 fn Layout.better_group(self, problem: Problem, bundle: Int, fine: F64) -> Int? {
   items = problem.bundles.members[bundle]
-  part = Tally { size: items.size, within: problem.inner[bundle] }
-  own = @group_of[bundle]
-  left = @tallies[own].minus(part, @sum_to(own, items))
+  (own, inner) = (@group_of[bundle], problem.inner[bundle])
+
+  // The sum to the bundle's own group counts each of its own pairs twice.
+  leaving = @tallies[own].gain(-items.size, @sum_to(own, items) - inner, 0.0)
   var rivals_in = List.filled(@tallies.size, 0)
   for rival in problem.bundles.rivals[bundle] { rivals_in[@group_of[rival]] += 1 }
 
   var best: Int? = none, best_gain = 0.0
   for group, tally in @tallies {
     if group == own { continue }
-    entered = tally.plus(part, @sum_to(group, items))
-    var gain = @tallies[own].cost() + tally.cost() - left.cost() - entered.cost()
+    var gain = leaving.plus(tally.gain(items.size, 0.0, @sum_to(group, items) + inner))
     more_clashes = rivals_in[group] - rivals_in[own]
-    if more_clashes != 0 { gain -= fine * F64(more_clashes) }
-    if gain > best_gain and gain > @tallies[own].rounding(left) + tally.rounding(entered) {
-      (best, best_gain) = (group, gain)
-    }
+    if more_clashes != 0 { gain.amount -= fine * F64(more_clashes) }
+    if gain.amount > best_gain and gain.is_real() { (best, best_gain) = (group, gain.amount) }
   }
 
   best
@@ -315,25 +303,54 @@ fn Layout.swap_helps(self, problem: Problem, leaving: [Int], arriving: [Int]) ->
   (own, other) = (@group_of[leaving[0]], @group_of[arriving[0]])
   (out, into) = (Part.of(problem, leaving), Part.of(problem, arriving))
   across = leaving.sum(bundle => problem.sum_from(bundle, into.items))
-  own_after = @traded(problem, own, out, into, across)
-  other_after = @traded(problem, other, into, out, across)
-  gain = @tallies[own].cost() + @tallies[other].cost() - own_after.cost() - other_after.cost()
-  gain > @tallies[own].rounding(own_after) + @tallies[other].rounding(other_after)
+  gain = @traded(problem, own, out, into, across).plus(@traded(problem, other, into, out, across))
+  if gain.is_real() { return true }
+
+  // Weighing item by item takes far longer, so it isn't worth it for an ordinary tie.
+  least = problem.distances.least / F64(problem.distances.item_count)
+  out.items.size == into.items.size
+    and gain.may_hide(least)
+    and @traded_evenly(problem, own, out, into)
+      .plus(@traded_evenly(problem, other, into, out))
+      .is_real()
 }
 
-// A group's tally if one part left it and another came in. `across` is the sum between the two.
-fn Layout.traded(self, problem: Problem, group: Int, out: Part, into: Part, across: F64) -> Tally {
-  rest = @tallies[group].minus(out.tally, @sum_to(group, out.items))
-  to_rest = @sum_to(group, into.items) - across
-  if to_rest >= across * 1e-4 { return rest.plus(into.tally, to_rest) }
+// What a group gains if one part leaves it and another comes in. `across` is the sum between the
+// two.
+fn Layout.traded(self, problem: Problem, group: Int, out: Part, into: Part, across: F64) -> Gain {
+  var to_rest = @sum_to(group, into.items) - across
 
-  // The subtraction lost too many digits, as it does when two rivals are hugely far apart.
+  // The subtraction may lose too many digits, as it does when two rivals are hugely far apart.
+  if to_rest < across * 0.1 {
+    to_rest = sum_between(problem.distances, into.items, @staying(group, out))
+  }
+
+  lost = @sum_to(group, out.items) - out.within
+  @tallies[group].gain(into.items.size - out.items.size, lost, to_rest + into.within)
+}
+
+// The same for two parts of one size, weighed item by item. An item that's hugely far from both
+// parts then makes no difference.
+fn Layout.traded_evenly(self, problem: Problem, group: Int, out: Part, into: Part) -> Gain {
+  var gain = Gain.of(out.within).plus(Gain.of(-into.within))
+  for item in @staying(group, out) {
+    for at, gone in out.items {
+      nearer_by =
+        problem.distances.between(item, gone) - problem.distances.between(item, into.items[at])
+      gain = gain.plus(Gain.of(nearer_by))
+    }
+  }
+
+  gain.shared_by(@tallies[group].size)
+}
+
+fn Layout.staying(self, group: Int, out: Part) -> List<Int> {
   gone = Set.of(out.items)
-  staying = @to_group[group].items.filter(item => not gone.has(item))
-  rest.plus(into.tally, sum_between(problem.distances, into.items, staying))
+  @to_group[group].items.filter(item => not gone.has(item))
 }
 
-data Part { items: List<Int>, tally: Tally }
+// Some items, and the sum of the distances between their pairs.
+data Part { items: List<Int>, within: F64 }
 
 fn Part.of(problem: Problem, bundles: [Int]) -> Part {
   var items = List<Int>(), within = 0.0
@@ -344,7 +361,7 @@ fn Part.of(problem: Problem, bundles: [Int]) -> Part {
     items.extend(problem.bundles.members[bundle])
   }
 
-  Part { items, tally: Tally { size: items.size, within } }
+  Part { items, within }
 }
 
 fn sum_between(distances: Distances, these: [Int], those: [Int]) -> F64 {

@@ -72,7 +72,7 @@ pub fn best_layout(problem: Problem, options: Options) -> Layout fails NotFound 
     match search.place(problem.bundles.rivals, problem.group_count, guess, edit budget) {
       :found(start) => {
         improved = layout.improve(problem, start)
-        if best is some(kept) and kept.cost() <= improved.cost() { continue }
+        if best is some(kept) and not improved.beats(kept) { continue }
         best = improved
       }
       :impossible(bundles) => {

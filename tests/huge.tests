@@ -28,7 +28,7 @@ test "an item that wasn't measured doesn't spoil the matching of two catalogues"
 
 test "a group with a huge cost doesn't stop the best start from being kept" {
   // Items 30 and 31 are joined, and far from each other and from all the rest.
-  var rng = random.new(1)
+  var rng = random.new(2)
   rows = samples.scattered(30, edit rng)
   distances = Distances.by(32, (a, b) => if b >= 30 { 1e30 } else { rows[a][b] })
   costs = [1, 8].map(starts => {
