@@ -1,7 +1,16 @@
 // What the scripts that time groupings share.
-import hinted { Distances, Grouping, Hints, NotFound }
+import hinted { Distances, Grouping, Hint, Hints, NotFound }
 
 pub data Input { distances: Distances, hints: Hints, max_groups: Int }
+
+// The input with no hints, and then with these.
+pub fn without_and_with(distances: Distances, given: [Hint], max_groups: Int) -> (Input, Input) {
+  count = distances.item_count
+  (
+    Input { distances, hints: Hints.new(count), max_groups },
+    Input { distances, hints: Hints.of(count, given), max_groups },
+  )
+}
 
 // The sum of each item's mean distance to its group. `measure` gets the lower item first.
 pub fn cost(grouping: Grouping, measure: fn(Int, Int) -> F64) -> F64 {
