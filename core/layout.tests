@@ -146,6 +146,35 @@ fn expect_no_better_change(seed: u32, scale: Scale, large_count: Size = 0) {
     hints.add(if item_groups[a] == item_groups[b] { :join(a, b) } else { :separate(a, b) })
   }
 
+  expect_well_improved(distances, hints, item_groups, group_count)
+}
+
+// Its chains are of every length, and some groups are smaller than some bundles' lists of rivals.
+test "no move or swap beats an improved layout that has many separations" (
+  seed: u32,
+  scale: Scale,
+) {
+  var rng = random.new(seed)
+  count = rng.between(10, 40)
+  group_count = if rng.chance(0.5) { rng.between(2, 4) } else { rng.between(5, count / 2) }
+  distances = Distances.by(count, (_, _) => random_distance(edit rng, scale))
+  item_groups = List.filled_by(count, _ => rng.below(group_count))
+  (reach, share) = (rng.between(1, count), rng.float())
+  var hints = Hints.new(count)
+  for b in 0..count {
+    for a in 0..b {
+      if item_groups[a] == item_groups[b] {
+        if rng.chance(0.02) { hints.add(:join(a, b)) }
+      } else if b - a == 1 or (b - a <= reach and rng.chance(share)) {
+        hints.add(:separate(a, b))
+      }
+    }
+  }
+
+  expect_well_improved(distances, hints, item_groups, group_count)
+}
+
+fn expect_well_improved(distances: Distances, hints: Hints, item_groups: [Int], group_count: Size) {
   bundles = Bundles.of(hints)
   problem = Problem.new(distances, bundles, group_count)
   start = bundles.members.map(items => item_groups[items[0]])
