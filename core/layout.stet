@@ -3,6 +3,7 @@
 // A group costs the sum of the distances between its pairs of items, divided by its size, and a
 // layout costs the sum of its groups. For squared Euclidean distances, that's what k-means lowers.
 
+import bitset { BitSet }
 import ./bundles { Bundles }
 import ./distances { Distances }
 import ./gain { Gain }
@@ -208,13 +209,16 @@ const sweeps_per_fine = 10
 // How long a round of moves may go on before its sums are worked out afresh.
 const moves_per_bundle = 4
 
+// The chains that one pass weighs differ in length by less than this factor.
+const length_ratio = 8
+
 // Makes changes that lower the cost, up to a limit, and returns how many it made. Swaps take longer
 // to weigh, so they wait until no single move helps.
 fn Layout.descend(edit self, problem: Problem, limit: Int) -> Int {
   var changes = 0
   while changes < limit {
     var made = @move_bundles(problem, limit - changes, F64.infinity())
-    if made == 0 { made = @swap_chains(problem, limit - changes) }
+    if made == 0 { made = @swap_shortest_chains(problem, limit - changes) }
     if made == 0 { break }
     changes += made
   }
@@ -258,36 +262,70 @@ fn Layout.better_group(self, problem: Problem, bundle: Int, fine: F64) -> Int? {
 }
 
 // A bundle can't move alone to a group that has a rival of its own. But it can trade places with
-// those rivals, if their rivals in its group come too, and so on (a Kempe chain). Returns how many
-// such swaps it made.
-fn Layout.swap_chains(edit self, problem: Problem, limit: Int) -> Int {
-  var swaps = 0, weighed = Set<(Int, Int)>()
-  for bundle, rivals in problem.bundles.rivals {
-    for rival in rivals {
-      if swaps == limit { return swaps }
-      (own, other) = (@group_of[bundle], @group_of[rival])
-      if weighed.has((bundle, other)) { continue }
+// those rivals, if their rivals in its group come too, and so on (a Kempe chain). Weighing one
+// takes the square of its length, so longer ones wait until no shorter one helps. Returns how many
+// swaps it made.
+fn Layout.swap_shortest_chains(edit self, problem: Problem, limit: Int) -> Int {
+  var shortest = 2
+  loop {
+    pass = @swap_chains(problem, shortest, shortest * length_ratio, limit)
+    if pass.swaps > 0 or not pass.met_longer { return pass.swaps }
+    shortest *= length_ratio
+  }
+}
 
-      chain = @chain(problem.bundles, bundle, other)
+// How many swaps a pass made, and whether it left a chain that was too long for it.
+data Pass { swaps: Int = 0, met_longer: Bool = false }
+
+fn Layout.swap_chains(
+  edit self,
+  problem: Problem,
+  shortest: Int,
+  too_long: Int,
+  limit: Int,
+) -> Pass {
+  count = problem.bundles.count()
+  var pass = Pass {}, waiting = List.filled_by(count, at => count - 1 - at)
+
+  // For each bundle, the groups that its chain has been followed into.
+  var followed = List.filled(count, BitSet.new())
+  while waiting.pop() is some(bundle) {
+    for rival in problem.bundles.rivals[bundle] {
+      if pass.swaps == limit { return pass }
+      (own, other) = (@group_of[bundle], @group_of[rival])
+      if followed[bundle].has(other) { continue }
+
+      chain = @chain(problem.bundles, bundle, other, too_long)
+      for link in chain {
+        followed[link].add(if @group_of[link] == own { other } else { own })
+      }
+
+      if chain.size >= too_long { pass.met_longer = true }
+      if not shortest <= chain.size < too_long { continue }
+
       leaving = chain.filter(link => @group_of[link] == own)
       arriving = chain.filter(link => @group_of[link] == other)
-      for link in leaving { weighed.add((link, other)) }
-      for link in arriving { weighed.add((link, own)) }
       if not @swap_helps(problem, leaving, arriving) { continue }
 
       for link in leaving { @move(problem, link, other) }
       for link in arriving { @move(problem, link, own) }
-      swaps += 1
+      pass.swaps += 1
+
+      // One swap often makes way for the next, all along a run of separations. Following that up at
+      // once saves a pass for each step.
+      for link in chain { followed[link].clear() }
+      waiting.extend(chain)
     }
   }
 
-  swaps
+  pass
 }
 
-// The bundles that rivalries link to this one, within its group and one other.
-fn Layout.chain(self, bundles: Bundles, first: Int, other: Int) -> List<Int> {
+// The bundles that rivalries link to this one, within its group and one other. It may stop once it
+// has enough.
+fn Layout.chain(self, bundles: Bundles, first: Int, other: Int, enough: Int) -> List<Int> {
   var chain = Set.of([first]), done = 0
-  while done < chain.size {
+  while done < chain.size < enough {
     for rival in bundles.rivals[chain.key_at(done)] {
       if @group_of[rival] == other or @group_of[rival] == @group_of[first] { chain.add(rival) }
     }

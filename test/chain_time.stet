@@ -19,7 +19,11 @@ const drawn_size = 2000
 
 fn hints_of(pattern: Pattern, edit rng: random.Rng) -> List<Hint> {
   chain = List.filled_by(drawn_size - 1, item => {
-    if pattern == :turns and rng.chance(0.5) { Hint.join(item, item + 1) } else { Hint.separate(item, item + 1) }
+    if pattern == :turns and rng.chance(0.5) {
+      Hint.join(item, item + 1)
+    } else {
+      Hint.separate(item, item + 1)
+    }
   })
 
   match pattern {
