@@ -20,6 +20,8 @@ pub type Problem {
   // For each large bundle, the sum of the distances to its items from each item. A swap with every
   // other group may have to weigh it.
   to_large: Map<Int, List<F64>>,
+  // Each bundle's rivals again, for looking one up.
+  rival_sets: List<BitSet>,
 }
 
 // From this size on, those sums take no more than a sixteenth of the distances' memory.
@@ -27,7 +29,12 @@ const large_size = 32
 
 pub fn Problem.new(distances: Distances, bundles: Bundles, group_count: Size) -> Problem {
   inner = sums_within(distances, bundles)
-  Problem { distances, bundles, group_count, inner, to_large: sums_to_large(distances, bundles) }
+  to_large = sums_to_large(distances, bundles)
+  Problem { distances, bundles, group_count, inner, to_large, rival_sets: rival_sets(bundles) }
+}
+
+fn rival_sets(bundles: Bundles) -> List<BitSet> {
+  bundles.rivals.map(rivals => BitSet.of(rivals.map(rival => Size(rival))))
 }
 
 fn sums_within(distances: Distances, bundles: Bundles) -> List<F64> {
@@ -295,7 +302,7 @@ fn Layout.swap_chains(
       (own, other) = (@group_of[bundle], @group_of[rival])
       if followed[bundle].has(other) { continue }
 
-      chain = @chain(problem.bundles, bundle, other, too_long)
+      chain = @chain(problem, bundle, other, too_long)
       for link in chain {
         followed[link].add(if @group_of[link] == own { other } else { own })
       }
@@ -323,11 +330,24 @@ fn Layout.swap_chains(
 
 // The bundles that rivalries link to this one, within its group and one other. It may stop once it
 // has enough.
-fn Layout.chain(self, bundles: Bundles, first: Int, other: Int, enough: Int) -> List<Int> {
+fn Layout.chain(self, problem: Problem, first: Int, other: Int, enough: Int) -> List<Int> {
   var chain = Set.of([first]), done = 0
   while done < chain.size < enough {
-    for rival in bundles.rivals[chain.key_at(done)] {
-      if @group_of[rival] == other or @group_of[rival] == @group_of[first] { chain.add(rival) }
+    link = chain.key_at(done)
+    opposite = if @group_of[link] == other { @group_of[first] } else { other }
+
+    // It goes through the shorter list, since a bundle may have a rival in each of many small
+    // groups.
+    (rivals, items) = (problem.bundles.rivals[link][..], @to_group[opposite].items[..])
+    if rivals.size <= items.size {
+      for rival in rivals {
+        if @group_of[rival] == opposite { chain.add(rival) }
+      }
+    } else {
+      for item in items {
+        bundle = problem.bundles.of_item[item]
+        if problem.rival_sets[link].has(bundle) { chain.add(bundle) }
+      }
     }
 
     done += 1
