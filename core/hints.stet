@@ -300,6 +300,24 @@ proof fn has_an_anchor(
   }
 }
 
+// This item and some of its rivals, which are all apart. Those that are apart from the most others
+// of them are tried first, so it's usually as many as there can be.
+internal fn Hints.apart_around(self, item: Int) -> List<Int> {
+  require 0 <= item < @item_count()
+  claim @keep_apart(result)
+
+  rivals = @rival_names(item)
+  ranked = rivals.map(rival => (-@rival_names(rival).count(other => rivals.has(other)), rival))
+  var apart: List<Int> = [item]
+  for (_, rival) in ranked.sorted() {
+    invariant @keep_apart(apart)
+
+    if @is_apart_from_all(rival, apart) { apart.push(rival) }
+  }
+
+  apart
+}
+
 internal fn Hints.is_apart_from_all(self, item: Int, others: [Int]) -> Bool {
   claim result == not @leave_room(item, others)
 

@@ -283,6 +283,10 @@ fn first_open(
           )
           known.add(question.answer(is_together)) catch _ { panic("the layout obeys it") }
           known.eliminate(known.anchors, max_groups)
+
+          // What settled this item often settles many more, though it's neither confirmed nor at
+          // hand. That saves a search for each of them.
+          known.eliminate(known.apart_around(question.item), max_groups)
         }
         :gave_up => has_given_up = true
       }

@@ -1,5 +1,5 @@
 // Times the built package's questions with items set aside, against the same hints with none.
-import hinted { Distances, Hint, Hints, Turn }
+import hinted { Distances, GroupRange, Hint, Hints, Turn }
 
 const item_count = 3000
 const kind_count = 3
@@ -26,6 +26,27 @@ fn compare(title: Str, distances: Distances, given: [Hint], set_aside: [Int]) ->
   }
 
   panic("setting items aside made asking much slower")
+}
+
+// Nearly every item is separate from two of the first three, which are set aside with the last two.
+fn ask_without_references(count: Size) {
+  places = List.filled_by(count, item => F64(item % 3 * count + item / 3))
+  distances = Distances.by(count, (a, b) => (places[a] - places[b]).abs())
+  var hints = Hints.of(count, [:separate(count - 1, count - 2)])
+  for item in 0..count - 2 {
+    for reference in 0..3 {
+      if reference != item % 3 { hints.add(:separate(item, reference)) }
+    }
+  }
+
+  (away, range) = ([0, 1, 2, count - 2, count - 1], GroupRange { lowest: 1, highest: 3 })
+  start = Clock.monotonic()
+  if hinted.next_question_without(distances, hints, 3, away) != :none_at_hand
+      or hinted.next_question_in_range_without(distances, hints, range, away) != :none_at_hand {
+    panic("it's wrong about what's left")
+  }
+
+  Console.print("twice without the references: {Clock.monotonic() - start}")
 }
 
 fn main() {
@@ -67,4 +88,6 @@ fn main() {
   if compare("one item at hand is loose", distances, loose, [last]) is not :ask(_) {
     panic("nothing was asked")
   }
+
+  ask_without_references(6000)
 }
