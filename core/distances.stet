@@ -124,6 +124,25 @@ internal fn Distances.sums_to(self, items: [Int]) -> List<F64> {
   sums
 }
 
+// The same from just some items, which are in rising order. It reads each row at one go, as that's
+// far quicker when there are many of both.
+internal fn Distances.sums_from(self, sources: [Int], items: [Int]) -> List<F64> {
+  var sums = sources.map(source => {
+    row = @to_earlier(source)
+    items.sum(item => if item < source { row[item] } else { 0.0 })
+  })
+
+  for item in items {
+    row = @to_earlier(item)
+    for at, source in sources {
+      if source >= item { break }
+      sums[at] += row[source]
+    }
+  }
+
+  sums
+}
+
 // The order of the steps keeps each of them from underflowing.
 fn scaled(distance: F64, largest: F64) -> F64 {
   if largest < 1.0 { distance / largest * top } else { distance / (largest / top) }

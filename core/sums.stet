@@ -32,10 +32,13 @@ pub fn Sums.remove(edit self, distances: Distances, items: [Int], to_items: [F64
   @peaks.grow_to(@from_item.size, 0.0)
   if subtract_each(edit @from_item, edit @peaks, to_items) == 0 { return }
 
-  for item, edit sum in @from_item {
-    if not has_fallen(sum, @peaks[item]) { continue }
-    sum = @items.sum(other => distances.between(item, other))
-    @peaks[item] = 0.0
+  var fallen = List<Int>()
+  for item, sum in @from_item {
+    if has_fallen(sum, @peaks[item]) { fallen.push(item) }
+  }
+
+  for at, sum in distances.sums_from(fallen, @items) {
+    (@from_item[fallen[at]], @peaks[fallen[at]]) = (sum, 0.0)
   }
 }
 
