@@ -309,13 +309,12 @@ fn Layout.swap_chains(
 
       if chain.size >= too_long { pass.met_longer = true }
       if not shortest <= chain.size < too_long { continue }
+      if not @swap_helps(problem, chain, own, other) { continue }
 
-      leaving = chain.filter(link => @group_of[link] == own)
-      arriving = chain.filter(link => @group_of[link] == other)
-      if not @swap_helps(problem, leaving, arriving) { continue }
+      for link in chain {
+        @move(problem, link, if @group_of[link] == own { other } else { own })
+      }
 
-      for link in leaving { @move(problem, link, other) }
-      for link in arriving { @move(problem, link, own) }
       pass.swaps += 1
 
       // One swap often makes way for the next, all along a run of separations. Following that up at
@@ -356,11 +355,20 @@ fn Layout.chain(self, problem: Problem, first: Int, other: Int, enough: Int) -> 
   chain.into_list()
 }
 
-// Each list has some bundles of one group.
-fn Layout.swap_helps(self, problem: Problem, leaving: [Int], arriving: [Int]) -> Bool {
-  (own, other) = (@group_of[leaving[0]], @group_of[arriving[0]])
-  (out, into) = (Part.of(problem, leaving), Part.of(problem, arriving))
-  across = leaving.sum(bundle => problem.sum_from(bundle, into.items))
+fn Layout.swap_helps(self, problem: Problem, chain: [Int], own: Int, other: Int) -> Bool {
+  var out = Part {}, into = Part {}, across = 0.0
+
+  // Distances are quickest to read from each item to earlier ones, in order.
+  for bundle in chain.sorted() {
+    if @group_of[bundle] == own {
+      across += problem.sum_from(bundle, into.items)
+      out.add(problem, bundle)
+    } else {
+      across += problem.sum_from(bundle, out.items)
+      into.add(problem, bundle)
+    }
+  }
+
   gain = @traded(problem, own, out, into, across).plus(@traded(problem, other, into, out, across))
   if gain.is_real() { return true }
 
@@ -408,18 +416,11 @@ fn Layout.staying(self, group: Int, out: Part) -> List<Int> {
 }
 
 // Some items, and the sum of the distances between their pairs.
-data Part { items: List<Int>, within: F64 }
+data Part { items: List<Int> = [], within: F64 = 0.0 }
 
-fn Part.of(problem: Problem, bundles: [Int]) -> Part {
-  var items = List<Int>(), within = 0.0
-
-  // Distances are quickest to read in order.
-  for bundle in bundles.sorted() {
-    within += problem.inner[bundle] + problem.sum_from(bundle, items)
-    items.extend(problem.bundles.members[bundle])
-  }
-
-  Part { items, within }
+fn Part.add(edit self, problem: Problem, bundle: Int) {
+  @within += problem.inner[bundle] + problem.sum_from(bundle, @items)
+  @items.extend(problem.bundles.members[bundle])
 }
 
 fn sum_between(distances: Distances, these: [Int], those: [Int]) -> F64 {
