@@ -101,9 +101,8 @@ fn Tally.cost(self) -> F64 {
 fn Tally.gain(self, growth: Int, lost: F64, added: F64) -> Gain {
   if @size + growth == 0 { return Gain.of(@cost()) }
   diluted = @cost() * F64(growth)
-  Gain { amount: diluted + lost - added, scale: diluted.abs() + lost + added }.shared_by(
-    @size + growth
-  )
+  total = Gain { amount: diluted + lost - added, scale: diluted.abs() + lost + added }
+  total.shared_by(@size + growth)
 }
 
 pub type Layout {
@@ -313,14 +312,13 @@ fn Layout.swap_chains(
 
       for link in chain {
         @move(problem, link, if @group_of[link] == own { other } else { own })
+        followed[link].clear()
       }
-
-      pass.swaps += 1
 
       // One swap often makes way for the next, all along a run of separations. Following that up at
       // once saves a pass for each step.
-      for link in chain { followed[link].clear() }
       waiting.extend(chain)
+      pass.swaps += 1
     }
   }
 

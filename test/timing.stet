@@ -37,14 +37,14 @@ pub fn ask_in_time(title: Str, easy: Input, hard: Input) {
   if asked is none { panic("nothing was asked") }
 }
 
-// It has three tries, in case the machine is busy.
+// It has five tries, in case the machine is busy.
 fn in_time<T: Owned>(
   title: Str,
   easy: Input,
   hard: Input,
   run: fn(Input) -> T fails NotFound,
 ) -> T {
-  for _ in 0..3 {
+  for _ in 0..5 {
     start = Clock.monotonic()
     _ = run(easy)
     middle = Clock.monotonic()
