@@ -1,9 +1,11 @@
 # Notes
 
 ## Open questions about the spec
-- What should I be told when every pair at hand is settled, but a pair with an item that I've set aside
-  isn't? The ticket doesn't say, and rule 8 forbids "nothing left to ask". For now it's an answer of its
-  own, `:none_at_hand`.
+- Does rule 14 cover a change that trades one huge distance for another? That takes a grouping that's left
+  with a far pair in some group. Say that an item could leave one far item for another, at just the same
+  huge cost. What it would gain among the small distances is then within the rounding of the huge ones, and
+  seeing it would take exact arithmetic. For now the move isn't made. A swap of equally many items is, if
+  the far item stays put and is equally far from them all.
 
 ## Rules that must always hold
 1. A grouping that I get obeys every hint that I gave, and has no more groups than I allowed.
@@ -29,6 +31,8 @@
     every pair at hand is settled.
 13. Setting an item aside says nothing about where it belongs. It changes no grouping, mark or confirmed
     group, and once the item is back, I'm asked just what I would have been with the same hints.
+14. No move or swap improves the grouping that I get, and a huge distance never hides a gain among the
+    small ones.
 
 ## Other rules
 - The caller gives the most groups that there may be, and all of them may be used. Or the caller gives
@@ -47,8 +51,9 @@
 - Hints have no JSON form.
 - Groups are numbered from 0, in order of their first items. Some may go unused, as with identical
   items, but of groupings that cost the same, it needn't be the one with the fewest.
-- A change that gains no more than rounding could isn't made. A distance under about 1e-323 of the
-  largest counts as 0. That goes for scores too, and one under about 1e-308 of it loses digits there.
+- A change isn't made if it gains no more than a ten-billionth of the costs that it touches, which could
+  be rounding. A distance under about 1e-594 of the largest counts as 0, and one under about 1e-578 of it
+  loses digits. That goes for scores too.
 - If scores creep up by less than the tolerance from limit to limit, the chosen limit may be grouped a
   second time. That only costs time.
 - A mark is about moving one item in the returned grouping, and not about every grouping that there
@@ -61,6 +66,7 @@
   chain of joins between that pair.
 - The first separation confirms two groups. Another is confirmed once hints separate it from all of
   them, and only taking back a hint undoes that. So the set depends on the order of the hints.
+- A confirmed group that's set aside may keep others from being confirmed until it's back.
 - Confirmed groups don't depend on the limit. An item that has only one group left isn't asked about,
   but isn't listed in that group either. Questions are picked as if it were.
 - Until a group is confirmed, questions compare items with the largest set of joined items, or of

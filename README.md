@@ -170,7 +170,8 @@ them still hold. The question is picked as usual, except that:
 
 Asking takes about as long as it does with nothing set aside. The exception is when the easy questions
 are all set aside, and it takes a search to decide each of the others. That has the same `search_limit`,
-and may end in `:gave_up`.
+and may end in `:gave_up`. But items that your reference items leave with one group don't take a search
+each, even while the references are set aside.
 
 ## Distances that are off by rounding
 The *slack* is one millionth of the largest finite distance, and never more than 0.000001.
@@ -228,6 +229,19 @@ Memory and time grow with the square of the number of items. With ten groups, a 
 `next_question` took about 0.2 s for 2,000 items, and 6 to 27 s for 10,000, whose distances take
 400 MB. The time is roughly in proportion to `starts`, which is 8 by default. More groups and more
 separations add to it, and a search that reaches the default limit took another 1 to 30 s.
+
+For a pair that's out of reach or wasn't measured, you can write a huge distance, up to the largest finite
+number. These inputs take longer than a plain one of the same size. The last two are the only ones of
+their kinds that were seen to take over ten times as long.
+
+| Input | Took | Against |
+|-|-|-|
+| 2,000 items, with 1e30 for those out of reach | 0.3 s | 0.3 s with 1e6 |
+| 2,000 items, with 4,000 pairs at 1e30 scattered among them | 0.6 s | 0.2 s with 1e6 |
+| 4,000 items in order, each separate from the next, in 3 or 5 groups | 2.5 s | 0.7 s with no hints |
+| Two catalogues of 1,000 things, with every pair within each separated | 10 s | 3 s with no hints |
+| The same chain of 4,000, with its items numbered at random | 7.5 s | 0.5 s with no hints |
+| 2,000 items, with 20,000 scattered pairs at every size from 1e120 to 1e300 | 7 s | 0.5 s with sizes up to 1e6 |
 
 ## What's proved
 The proofs say that an answer is true, and not that you'll get one. A search may end in `:gave_up` though
@@ -294,7 +308,8 @@ Against slow models, on a few items:
   the joined items that stand in for one, and names the closest item of the likeliest such group. If
   only other pairs are open, it's only tested that one of those is asked.
 - A contradiction's chain is a shortest one, and confirmed groups only grow as hints are added.
-- No move or swap improves a result, and one more start never makes it worse.
+- No move or swap improves a result, however huge the distances that it doesn't touch, and one more start
+  never makes it worse. NOTES.md has the tie between huge distances that can still hide a gain.
 - With a range, scores and fits follow the formula, and the question is weighed in the chosen grouping.
 - With items set aside, the question is picked by the rules above, and there is one if a pair at hand is
   open. The answer is `:all_settled` if no pair is. Even with hardly any search, it doesn't give up if a
@@ -302,7 +317,11 @@ Against slow models, on a few items:
 
 On drawn hints: saving and loading them as above gives the same hints and confirmed groups. The order
 and repeats of the items that are set aside don't matter, and with none, `next_question_without` asks
-what `next_question` does.
+what `next_question` does. With reference items set aside, a few searches are enough to settle all the items
+that have one group left.
+
+On drawn inputs and examples: huge distances, chains of separations and catalogues take at most ten times
+as long as the plain input does.
 
 By examples: that each start and the seed count, giving up, rows of the wrong size, the messages, how
 good the groupings and questions are, and that large sets of joined items don't slow it down. Also that
