@@ -118,7 +118,13 @@ internal fn Distances.sums_to(self, items: [Int]) -> List<F64> {
   var sums = List.filled(@item_count, 0.0)
   for item in items {
     for earlier, distance in @to_earlier(item) { sums[earlier] += distance }
-    for later in item + 1..@item_count { sums[later] += @triangle[row_start(later) + item] }
+
+    // A row's size is its number, so that's how far it is to the same place in the next.
+    var at = row_start(item + 1) + item
+    for later in item + 1..@item_count {
+      sums[later] += @triangle[at]
+      at += later
+    }
   }
 
   sums

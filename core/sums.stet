@@ -42,7 +42,7 @@ pub fn Sums.remove(edit self, distances: Distances, items: [Int], to_items: [F64
   }
 }
 
-fn has_fallen(sum: F64, peak: F64) -> Bool { sum * max_fall < peak }
+inline fn has_fallen(sum: F64, peak: F64) -> Bool { sum * max_fall < peak }
 
 simd fn add_each(edit sums: [F64], amounts: [F64]) {
   require sums.size == amounts.size
