@@ -218,6 +218,9 @@ const moves_per_bundle = 4
 // The chains that one pass weighs differ in length by less than this factor.
 const length_ratio = 8
 
+// Once one swap has led to this many, it's worth trying to skip ahead.
+const long_run = 16
+
 // Makes changes that lower the cost, up to a limit, and returns how many it made. Swaps take longer
 // to weigh, so they wait until no single move helps.
 fn Layout.descend(edit self, problem: Problem, limit: Int) -> Int {
@@ -295,7 +298,16 @@ fn Layout.swap_chains(
 
   // For each bundle, the groups that its chain has been followed into.
   var followed = List.filled(count, BitSet.new())
+
+  // A run is the swaps that follow from one bundle's first visit.
+  var unvisited = count, run = 0, patience = long_run
   while waiting.pop() is some(bundle) {
+    if waiting.size < unvisited { (unvisited, run) = (waiting.size, 0) }
+    if run >= patience {
+      if @skip_ahead(problem, limit) { return pass }
+      patience *= 4
+    }
+
     for rival in problem.bundles.rivals[bundle] {
       if pass.swaps == limit { return pass }
       (own, other) = (@group_of[bundle], @group_of[rival])
@@ -319,10 +331,52 @@ fn Layout.swap_chains(
       // once saves a pass for each step.
       waiting.extend(chain)
       pass.swaps += 1
+      run += 1
     }
   }
 
   pass
+}
+
+// Swaps can run back and forth along a chain of separations, and each has to update every item's
+// sums. So this makes many rough ones at once, and keeps them if fresh sums show that they helped.
+fn Layout.skip_ahead(edit self, problem: Problem, limit: Int) -> Bool {
+  group_of = @roughly_swapped(problem, limit)
+  if group_of == @group_of { return false }
+
+  ahead = Layout.of(problem, group_of)
+  if not ahead.beats(self) { return false }
+  self = ahead
+  true
+}
+
+// Swaps pairs of rivals that are nearer to each other's groups, and never updates the sums.
+fn Layout.roughly_swapped(self, problem: Problem, limit: Int) -> List<Int> {
+  rivals = problem.bundles.rivals[..]
+  var group_of = copy @group_of, swaps = 0
+  var waiting = List.filled_by(rivals.size, at => rivals.size - 1 - at)
+  while swaps < limit and waiting.pop() is some(bundle) {
+    for rival in rivals[bundle] {
+      (own, other) = (group_of[bundle], group_of[rival])
+      gain = @pull(problem, bundle, own, other).plus(@pull(problem, rival, other, own))
+      if not gain.is_real() { continue }
+      if rivals[bundle].any(third => third != rival and group_of[third] == other) { continue }
+      if rivals[rival].any(third => third != bundle and group_of[third] == own) { continue }
+
+      group_of.swap(bundle, rival)
+      waiting.extend([bundle, rival])
+      swaps += 1
+    }
+  }
+
+  group_of
+}
+
+// How much nearer a bundle is to the group `to` than to `from`. Neither is empty.
+fn Layout.pull(self, problem: Problem, bundle: Int, from: Int, to: Int) -> Gain {
+  items = problem.bundles.members[bundle]
+  leaving = Gain.of(@sum_to(from, items)).shared_by(@tallies[from].size)
+  leaving.plus(Gain.of(-@sum_to(to, items)).shared_by(@tallies[to].size))
 }
 
 // The bundles that rivalries link to this one, within its group and one other. It may stop once it

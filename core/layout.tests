@@ -174,6 +174,47 @@ test "no move or swap beats an improved layout that has many separations" (
   expect_well_improved(distances, hints, item_groups, group_count)
 }
 
+test "skipping ahead keeps rivals apart, and either lowers the cost or changes nothing" (
+  seed: u32,
+  scale: Scale,
+) {
+  var rng = random.new(seed)
+  (count, group_count) = (rng.between(2, 40), rng.between(2, 6))
+  distances = Distances.by(count, (_, _) => random_distance(edit rng, scale))
+  item_groups = List.filled_by(count, _ => rng.below(group_count))
+  var hints = Hints.new(count)
+  for _ in 0..rng.below(2 * count) {
+    (a, b) = (rng.below(count), rng.below(count))
+    hints.add(if item_groups[a] == item_groups[b] { :join(a, b) } else { :separate(a, b) })
+  }
+
+  bundles = Bundles.of(hints)
+  problem = Problem.new(distances, bundles, group_count)
+  start = bundles.members.map(items => item_groups[items[0]])
+  var layout = Layout.of(problem, start)
+  if layout.skip_ahead(problem, rng.between(1, 4 * count)) {
+    cost = plain_cost(problem, layout.group_of)
+    expect keeps_rivals_apart(bundles, layout.group_of)
+    expect is_close(layout.cost(), cost) and cost <= plain_cost(problem, start) * (1.0 + 1e-12)
+  } else {
+    expect layout.group_of == start
+  }
+}
+
+// A strip separates each item from the next two. This one is long enough for swaps to skip ahead.
+test "no move or swap beats an improved layout of a long strip" {
+  var rng = random.new(each(0..3))
+  count = 100
+  places = List.filled_by(count, _ => rng.float()).sorted()
+  distances = Distances.by(count, (a, b) => places[b] - places[a])
+  var hints = Hints.new(count)
+  for b in 0..count {
+    for a in max(b - 2, 0)..b { hints.add(:separate(a, b)) }
+  }
+
+  expect_well_improved(distances, hints, List.filled_by(count, item => item % 4), 4)
+}
+
 fn expect_well_improved(distances: Distances, hints: Hints, item_groups: [Int], group_count: Size) {
   bundles = Bundles.of(hints)
   problem = Problem.new(distances, bundles, group_count)
