@@ -261,9 +261,13 @@ fn Layout.better_group(self, problem: Problem, bundle: Int, fine: F64) -> Int? {
   var best: Int? = none, best_gain = 0.0
   for group, tally in @tallies {
     if group == own { continue }
-    var gain = leaving.plus(tally.gain(items.size, 0.0, @sum_to(group, items) + inner))
     more_clashes = rivals_in[group] - rivals_in[own]
-    if more_clashes != 0 { gain.amount -= fine * F64(more_clashes) }
+    fined = if more_clashes == 0 { 0.0 } else { fine * F64(more_clashes) }
+
+    // No group can gain more than it costs, and that's far quicker to read than a sum.
+    if more_clashes > 0 and leaving.amount + tally.cost() <= fined { continue }
+    var gain = leaving.plus(tally.gain(items.size, 0.0, @sum_to(group, items) + inner))
+    gain.amount -= fined
     if gain.amount > best_gain and gain.is_real() { (best, best_gain) = (group, gain.amount) }
   }
 
