@@ -232,15 +232,17 @@ separations add to it, and a search that reaches the default limit took another 
 
 For a pair that's out of reach or wasn't measured, you can write a huge distance, up to the largest finite
 number. Huge distances and long runs of separations usually take a few times as long as a plain input at
-most. Those like the last two below take about fifteen times as long.
+most. Those like the last two below take fifteen to twenty times as long.
 
 | Input | Took | Against |
 |-|-|-|
 | 2,000 items, with 1e30 for those out of reach | 0.3 s | 0.3 s with 1e6 |
 | 2,000 items, with 4,000 pairs at 1e30 scattered among them | 0.6 s | 0.2 s with 1e6 |
 | 4,000 items in order, each separate from the next, in 3 or 5 groups | 2.5 s | 0.7 s with no hints |
+| The same chain, but numbered at random, in 3 groups | 2.7 s | 0.5 s with no hints |
+| 2,000 items in order, each separate from the next four, in 10 groups | 2.2 s | 0.3 s with no hints |
 | Two catalogues of 1,000 things, with every pair within each separated | 10 s | 3 s with no hints |
-| 4,000 items in such a chain, but numbered at random, in 3 groups | 7.5 s | 0.5 s with no hints |
+| 2,000 items in order, each separate from the next eight, in 20 groups | 5.5 s | 0.3 s with no hints |
 | 2,000 items, with 20,000 scattered pairs at every size from 1e120 to 1e300 | 7 s | 0.5 s with sizes up to 1e6 |
 
 ## What's proved
