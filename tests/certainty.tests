@@ -2,7 +2,7 @@ import hinted { Distances, Hint, Hints, Options, Question }
 import random
 import ./model
 import ./question_model { Session }
-import ./samples { Case, line }
+import ./samples { Case, limits, line }
 
 test "until a group is confirmed, items are compared with the largest set of joined items" {
   // Item 3 is the least certain, and is nearer to the smaller set.
@@ -40,6 +40,17 @@ test "an item halfway between two groups is asked about first, even if it's alon
   hints = Hints.of(7, [:separate(0, 6)])
   expect hinted.group(distances, hints, 3).groups() == [[0, 1, 2], [3], [4, 5, 6]]
   expect hinted.next_question(distances, hints, 3) == Question { item: 3, other: 0 }
+}
+
+test "an item's mean distance to its own group counts the item in doubt, but not in a fit" {
+  // Item 3's mean distances are 2.25 and 6, and item 4's are 2 and 6.25, as each counts itself.
+  (distances, hints) = (line([0, 1, 2, 4, 8, 12]), Hints.of(6, [:separate(0, 5)]))
+  expect hinted.group(distances, hints, 2).groups() == [[0, 1, 2, 3], [4, 5]]
+  expect hinted.next_question(distances, hints, 2) == Question { item: 3, other: 0 }
+
+  fits = hinted.group_in_range(distances, hints, limits(2, 2)).fits
+  expect fits.find_min_by(fit => fit) == 4
+  expect (fits[4] - 0.36).abs() < 1e-12 and (fits[3] - 0.5).abs() < 1e-12
 }
 
 test "a stray between two tight groups is asked about before the items of those groups" (

@@ -20,6 +20,15 @@ test "two items that are each separate from half the groups are confirmed by joi
   expect hints.confirmed_groups() == [[0], [1], [2, 3]]
 }
 
+test "a separation that's taken back and given again comes last, so other groups are confirmed" {
+  var hints = Hints.of(4, [:separate(0, 1), :separate(2, 3)])
+  expect hints.confirmed_groups() == [[0], [1]]
+  expect hints.retract(:separate(1, 0))
+  expect hints.confirmed_groups() == [[2], [3]]
+  hints.add(:separate(0, 1))
+  expect hints.confirmed_groups() == [[2], [3]]
+}
+
 test "confirmed groups are separate, only grow, and leave none out" (draws: List<Draw>) {
   var hints = Hints.new(model.item_count)
   for draw in draws {

@@ -1,4 +1,4 @@
-import hinted { Hint, Hints, NotFound, Options }
+import hinted { Distances, Hint, Hints, NotFound, Options }
 import random
 import ./model
 import ./samples { Case, line }
@@ -13,6 +13,13 @@ test "hints win over distances" {
   distances = line([0, 1, 2, 4, 10, 11, 12])
   hint = each(Hint.join(3, 5), Hint.separate(0, 3))
   expect hinted.group(distances, Hints.of(7, [hint]), 2).groups() == [[0, 1, 2], [3, 4, 5, 6]]
+}
+
+test "squared distances can give other groups" {
+  places = [0, 1, 2, 7, 15]
+  squared = Distances.by(5, (a, b) => F64((places[a] - places[b]).pow(2)))
+  expect hinted.group(line(places), Hints.new(5), 2).groups() == [[0, 1, 2], [3, 4]]
+  expect hinted.group(squared, Hints.new(5), 2).groups() == [[0, 1, 2, 3], [4]]
 }
 
 test "there may be no items, or more groups than items" {

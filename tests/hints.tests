@@ -45,6 +45,19 @@ test "taking back a link of the chain lets the refused hint in" {
   expect hints.given == [:join(1, 2), :separate(0, 2)]
 }
 
+test "a join that added nothing still holds once another is taken back" {
+  var hints = Hints.of(3, [:join(0, 1), :join(1, 2), :join(0, 2)])
+  expect hints.retract(:join(1, 2))
+  expect hints.relation(1, 2) == :together
+  expect hints.add(:separate(1, 2)) fails Contradiction {
+    refused: :separate(1, 2),
+    chain: [1, 0, 2],
+  }
+
+  expect hints.retract(:join(0, 2))
+  expect hints.add(:separate(1, 2)) succeeds
+}
+
 fn was_given(hint: Hint, given: [Hint]) -> Bool {
   match hint {
     :join(a, b) => given.has(hint) or given.has(:join(b, a))

@@ -1,4 +1,4 @@
-import hinted { Hints }
+import hinted { Hint, Hints, Placement }
 import ./model
 import ./samples { Case, line }
 
@@ -33,6 +33,17 @@ test "an item that has company is free to leave for a spare group" {
   )
   expect grouping.groups() == [[0, 1], [2]]
   expect grouping.placements == [:free, :free, :kept_out]
+}
+
+test "in matching catalogues, only the items of one that's short are free" {
+  // The catalogues hold items 0 to 2, items 3 to 5, and items 6 and 7.
+  distances = line([0, 10, 20, 1, 11, 21, 13, 22])
+  pairs = [(0, 1), (0, 2), (1, 2), (3, 4), (3, 5), (4, 5), (6, 7)]
+  hints = Hints.of(8, pairs.map(((a, b)) => Hint.separate(a, b)))
+  grouping = hinted.group(distances, hints, 3)
+  expect grouping.groups() == [[0, 3], [1, 4, 6], [2, 5, 7]]
+  expect grouping.placements == List.filled(6, Placement.kept_out) + [Placement.free, :free]
+  expect hinted.group(distances, hints, 2) fails :too_few_groups([0, 1, 2])
 }
 
 test "with one item, it isn't the hints that decide" {

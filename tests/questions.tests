@@ -22,6 +22,15 @@ test "the last group isn't asked about, unless there's room for another" {
   expect hinted.next_question(line([0, 5, 1]), hints, 3) == Question { item: 2, other: 0 }
 }
 
+test "a pair that only the limit settles is neither asked about nor confirmed" {
+  (distances, hints) = (line([0, 10, 9]), Hints.of(3, [:separate(0, 1), :separate(1, 2)]))
+  grouping = hinted.group(distances, hints, 2)
+  expect grouping.groups() == [[0, 2], [1]]
+  expect grouping.placements == [:kept_out, :kept_out, :kept_out]
+  expect hinted.next_question(distances, hints, 2) is none
+  expect hints.confirmed_groups() == [[0], [1]] and hints.relation(0, 2) == :unknown
+}
+
 test "items that have one group left are settled without a search" {
   hints = Hints.of(6, List.filled_by(5, item => Hint.separate(item, item + 1)))
   expect hinted.next_question(line([0, 1, 2, 3, 4, 5]), hints, 2, Options { search_limit: 0 })

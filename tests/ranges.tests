@@ -192,6 +192,14 @@ test "they agree where the seed, the starts and the search limit all matter" (se
   expect_true_choice(rows, hints, limits(rng.between(1, 3), rng.between(3, 7)), options)
 }
 
+test "the largest finite distance doesn't overflow a score" {
+  distances = Distances.by(4, (a, b) => if a / 2 == b / 2 { 1.0 } else { F64.max_value() })
+  choice = hinted.group_in_range(distances, Hints.new(4), limits(1, 4))
+  expect scored(choice) == [(1, 1, 0.0), (2, 2, 1.0), (3, 3, 0.5), (4, 4, 0.0)]
+  expect choice.limit == 2 and choice.grouping.groups() == [[0, 1], [2, 3]]
+  expect choice.fits == [1.0, 1.0, 1.0, 1.0]
+}
+
 test "one huge distance doesn't blur the fits of the other items" {
   places = [0.0, 1.0, 10.0, 12.0, 30.0, 33.0, 1e300]
   rows = places.map(a => places.map(b => (a - b).abs()))
