@@ -1,7 +1,7 @@
 import hinted { Distances, Hint, Hints, Options, Question }
 import random
+import ./asking
 import ./model
-import ./question_model { Session }
 import ./samples { Case, limits, line }
 
 test "until a group is confirmed, items are compared with the largest set of joined items" {
@@ -78,20 +78,8 @@ fn expect_best_question(
 ) -> Question? {
   distances = Distances.of_rows(rows)
   group_of = hinted.group(distances, hints, max_groups, options).group_of
-  session = Session {
-    rows,
-    given: hints.given,
-    max_groups,
-    confirmed: hints.confirmed_groups(),
-    group_of,
-  }
-
-  best = session.best_questions()
   asked = hinted.next_question(distances, hints, max_groups, options)
-
-  // Any question that's left is then about a group that only the limit sets apart.
-  if best.is_empty() { return asked }
-  expect asked is some(question) and best.has((question.item, question.other))
+  asking.expect_best(asked, rows, hints, max_groups, group_of)
   asked
 }
 

@@ -1,5 +1,6 @@
 import hinted { Distances, Hint, Hints, NotFound, Options }
 import random
+import ./asking
 import ./model
 import ./samples { Case }
 
@@ -88,11 +89,7 @@ test "with hardly any search, a session may give up but is never misled" (
   {
     while hinted.next_question(case.distances(), hints, case.max_groups, options)
         is some(question) {
-      expect not model.is_settled(
-        model.groupings(hints.given, case.max_groups),
-        question.item,
-        question.other,
-      )
+      asking.expect_open(question, hints, case.max_groups)
       hints.add(question.answer(rng.chance(0.4)))
     }
 
@@ -113,14 +110,9 @@ fn one_move_away(start: [Int], hints: [Hint], limit: Int) -> List<List<Int>> {
 }
 
 test "next_question never gives up while one move would give another grouping" {
-  var rng = random.new(each(0..500)), hints = Hints.new(model.item_count)
-  distances = Distances.of_rows(samples.scattered(model.item_count, edit rng))
-  limit = rng.between(2, 4)
-  for _ in 0..rng.below(20) {
-    (a, b) = (rng.below(model.item_count), rng.below(model.item_count))
-    hints.add(if rng.chance(0.05) { :join(a, b) } else { :separate(a, b) }) catch _ {}
-  }
-
+  var rng = random.new(each(0..500))
+  (distances, drawn, limit) = samples.tangled(edit rng)
+  var hints = drawn
   options = Options { search_limit: each(0, 3) }
   loop {
     found = hinted.group(distances, hints, limit, options) catch _ { return }
@@ -130,7 +122,7 @@ test "next_question never gives up while one move would give another grouping" {
     }
 
     question = asked else return
-    expect not model.is_settled(model.groupings(hints.given, limit), question.item, question.other)
+    asking.expect_open(question, hints, limit)
     hints.add(question.answer(rng.chance(0.4)))
   }
 }

@@ -1,5 +1,6 @@
 import hinted { Hint, Hints, Options, Question }
 import random
+import ./asking
 import ./model
 import ./samples { Case, line }
 
@@ -105,8 +106,7 @@ test "however a person answers, only open pairs are asked, until none is left" (
   }
 
   while hinted.next_question(case.distances(), hints, case.max_groups) is some(question) {
-    possible = model.groupings(hints.given, case.max_groups)
-    expect not model.is_settled(possible, question.item, question.other)
+    asking.expect_open(question, hints, case.max_groups)
     hints.add(question.answer(rng.chance(0.4)))
   }
 

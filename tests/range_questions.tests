@@ -1,7 +1,7 @@
 import hinted { Distances, GroupRange, Hints, Options, Question }
 import random
+import ./asking
 import ./model
-import ./question_model { Session }
 import ./samples { Case, limits, line, the_six, three_apart }
 
 test "doubt is weighed in the chosen grouping" {
@@ -43,18 +43,8 @@ fn expect_best_questions(rows: [List<F64>], take hints: Hints, range: GroupRange
   (distances, options) = (Distances.of_rows(rows), Options { seed, starts: 1 })
   var rng = random.new(seed)
   while hinted.next_question_in_range(distances, hints, range, options) is some(question) {
-    Question { item, other } = question
-    expect not model.is_settled(model.groupings(hints.given, range.highest), item, other)
-
-    best = Session {
-      rows,
-      given: hints.given,
-      max_groups: range.highest,
-      confirmed: hints.confirmed_groups(),
-      group_of: hinted.group_in_range(distances, hints, range, options).grouping.group_of,
-    }.best_questions()
-
-    expect best.is_empty() or best.has((item, other))
+    group_of = hinted.group_in_range(distances, hints, range, options).grouping.group_of
+    asking.expect_best(question, rows, hints, range.highest, group_of)
     hints.add(question.answer(rng.chance(0.4)))
   }
 

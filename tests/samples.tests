@@ -24,6 +24,20 @@ pub fn scattered(item_count: Size, edit rng: random.Rng) -> List<List<F64>> {
   points.map(a => points.map(b => (a.0 - b.0).hypot(a.1 - b.1)))
 }
 
+// The model's items, scattered, with hints and a limit. Nearly all the hints separate, so they
+// often take a search, and may need more groups than the limit allows.
+pub fn tangled(edit rng: random.Rng) -> (Distances, Hints, Int) {
+  distances = Distances.of_rows(scattered(model.item_count, edit rng))
+  limit = rng.between(2, 4)
+  var hints = Hints.new(model.item_count)
+  for _ in 0..rng.below(20) {
+    (a, b) = (rng.below(model.item_count), rng.below(model.item_count))
+    hints.add(if rng.chance(0.05) { :join(a, b) } else { :separate(a, b) }) catch _ {}
+  }
+
+  (distances, hints, limit)
+}
+
 pub type Place = Int where 0 <= it < 20
 
 // A small case for the model. Its places often tie.

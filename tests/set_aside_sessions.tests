@@ -1,8 +1,8 @@
 // Holds whole sessions to the slow models, with other items set aside at each turn.
-import hinted { Distances, GroupRange, Hints, NotFound, Options, Question }
+import hinted { Distances, GroupRange, Hints, NotFound, Options }
 import random
+import ./asking
 import ./model
-import ./question_model { Session }
 import ./samples { Case, limits }
 
 // Any number of the items, in any order and with repeats.
@@ -33,19 +33,8 @@ fn expect_best_turns(rows: [List<F64>], take hints: Hints, range: GroupRange, se
     if turn == :all_settled { return }
 
     :ask(question) = turn else continue
-    Question { item, other } = question
-    expect at_hand.has(item) and at_hand.has(other) and not model.is_settled(possible, item, other)
-
-    best = Session {
-      rows,
-      given: hints.given,
-      max_groups: range.highest,
-      confirmed: hints.confirmed_groups(),
-      group_of: hinted.group_in_range(distances, hints, range, options).grouping.group_of,
-      set_aside,
-    }.best_questions()
-
-    expect best.is_empty() or best.has((item, other))
+    group_of = hinted.group_in_range(distances, hints, range, options).grouping.group_of
+    asking.expect_best(question, rows, hints, range.highest, group_of, set_aside)
     hints.add(question.answer(rng.chance(0.3)))
   }
 }
@@ -113,14 +102,9 @@ fn can_move(start: [Int], hints: Hints, limit: Int, at_hand: [Int]) -> Bool {
 }
 
 test "with hardly any search, it's never misled, and only gives up if no item at hand can move" {
-  var rng = random.new(each(0..1500)), hints = Hints.new(model.item_count)
-  distances = Distances.of_rows(samples.scattered(model.item_count, edit rng))
-  limit = rng.between(2, 4)
-  for _ in 0..rng.below(20) {
-    (a, b) = (rng.below(model.item_count), rng.below(model.item_count))
-    hints.add(if rng.chance(0.05) { :join(a, b) } else { :separate(a, b) }) catch _ {}
-  }
-
+  var rng = random.new(each(0..1500))
+  (distances, drawn, limit) = samples.tangled(edit rng)
+  var hints = drawn
   options = Options { search_limit: each(0, 3) }
   set_aside = draw_items(edit rng)
   at_hand = model.items.filter(item => not set_aside.has(item))
@@ -139,8 +123,7 @@ test "with hardly any search, it's never misled, and only gives up if no item at
       return
     }
 
-    Question { item, other } = question
-    expect at_hand.has(item) and at_hand.has(other) and not model.is_settled(possible, item, other)
+    asking.expect_open(question, hints, limit, set_aside)
     hints.add(question.answer(rng.chance(0.4)))
   }
 }
