@@ -1,5 +1,6 @@
 // Times the built package's questions with items set aside, against the same hints with none.
 import hinted { Distances, GroupRange, Hint, Hints, Turn }
+import ./timing
 
 const item_count = 3000
 const kind_count = 3
@@ -11,21 +12,14 @@ fn items_where(is_chosen: fn(Int) -> Bool) -> List<Int> {
   List.filled_by(item_count, item => item).filter(item => is_chosen(item))
 }
 
-// It has five tries, in case the machine is busy.
 fn compare(title: Str, distances: Distances, given: [Hint], set_aside: [Int]) -> Turn {
   hints = Hints.of(item_count, given)
-  for _ in 0..5 {
-    start = Clock.monotonic()
-    _ = hinted.next_question(distances, hints, kind_count)
-    middle = Clock.monotonic()
-    turn = hinted.next_question_without(distances, hints, kind_count, set_aside)
-    (before, after) = (middle - start, Clock.monotonic() - middle)
-
-    Console.print("{title}: {before}, and {after} with {set_aside.size} set aside")
-    if after * 2 <= before * 3 { return turn }
-  }
-
-  panic("setting items aside made asking much slower")
+  timing.within_ratio(
+    "{title}, with {set_aside.size} set aside",
+    ratio: 1.5,
+    easy: () => { _ = hinted.next_question(distances, hints, kind_count) },
+    hard: () => hinted.next_question_without(distances, hints, kind_count, set_aside),
+  )
 }
 
 // Nearly every item is separate from two of the first three, which are set aside with the last two.
@@ -40,13 +34,14 @@ fn ask_without_references(count: Size) {
   }
 
   (away, range) = ([0, 1, 2, count - 2, count - 1], GroupRange { lowest: 1, highest: 3 })
-  start = Clock.monotonic()
-  if hinted.next_question_without(distances, hints, 3, away) != :none_at_hand
-      or hinted.next_question_in_range_without(distances, hints, range, away) != :none_at_hand {
-    panic("it's wrong about what's left")
-  }
+  taken = timing.time(() => {
+    if hinted.next_question_without(distances, hints, 3, away) != :none_at_hand
+        or hinted.next_question_in_range_without(distances, hints, range, away) != :none_at_hand {
+      panic("it's wrong about what's left")
+    }
+  })
 
-  Console.print("twice without the references: {Clock.monotonic() - start}")
+  Console.print("twice without the references: {taken}")
 }
 
 fn main() {

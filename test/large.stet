@@ -1,6 +1,7 @@
 // Runs the built package on thousands of items, with hints that make its searches work hard.
 import hinted { Contradiction, Distances, Hint, Hints }
 import random
+import ./timing
 
 const item_count = 3000
 const kind_count = 10
@@ -24,17 +25,18 @@ fn true_hints(count: Size, edit rng: random.Rng) -> List<Hint> {
 }
 
 fn run(title: Str, distances: Distances, given: [Hint], max_groups: Int, has_question: Bool) {
-  start = Clock.monotonic()
-  hints = Hints.of(item_count, given)
-  if hinted.group(distances, hints, max_groups).groups().size != max_groups {
-    panic("a group was left empty")
-  }
+  taken = timing.time(() => {
+    hints = Hints.of(item_count, given)
+    if hinted.group(distances, hints, max_groups).groups().size != max_groups {
+      panic("a group was left empty")
+    }
 
-  if (hinted.next_question(distances, hints, max_groups) is not none) != has_question {
-    panic("it's wrong about whether anything is left to ask")
-  }
+    if (hinted.next_question(distances, hints, max_groups) is not none) != has_question {
+      panic("it's wrong about whether anything is left to ask")
+    }
+  })
 
-  Console.print("{title}: {Clock.monotonic() - start}")
+  Console.print("{title}: {taken}")
 }
 
 fn main() {

@@ -1,6 +1,7 @@
-// Times the built package on hints that name large sets of joined items. It compares two runs, so
-// the machine's speed makes no difference.
+// Times the built package on large sets of joined items, with separations that the grouping already
+// obeys, against the same input without them.
 import hinted { Distances, Hint, Hints, Options }
+import ./timing
 
 // Most items are in a crowd, and the rest are each far from all others.
 const crowd_size = 2700
@@ -11,17 +12,9 @@ fn place(item: Int) -> F64 {
   if item < crowd_size { F64(item) / F64(crowd_size) } else { 10.0 * F64(item - crowd_size + 1) }
 }
 
-// The quickest of three runs, in case the machine is busy.
-fn time_to_group(distances: Distances, given: [Hint]) -> Duration {
-  hints = Hints.of(item_count, given)
-  times = List.filled_by(3, _ => {
-    start = Clock.monotonic()
-    grouping = hinted.group(distances, hints, stray_count + 1, Options { starts: 1 })
-    if grouping.groups().size != stray_count + 1 { panic("a group was left empty") }
-    Clock.monotonic() - start
-  })
-
-  times.min() else panic("there were three runs")
+fn fill_every_group(distances: Distances, hints: Hints) {
+  grouping = hinted.group(distances, hints, stray_count + 1, Options { starts: 1 })
+  if grouping.groups().size != stray_count + 1 { panic("a group was left empty") }
 }
 
 // The crowd is joined into some sets, and each set is separated from every stray.
@@ -31,11 +24,13 @@ fn compare(distances: Distances, set_count: Size) {
     Hint.separate(at % set_count, crowd_size + at / set_count)
   })
 
-  (before, after) = (time_to_group(distances, joins), time_to_group(distances, joins + separations))
-  Console.print("{set_count.with_noun("set", "sets")}: {before}, and {after} with separations")
-  if after > before * 8 {
-    panic("separations that the grouping already obeys slowed it down")
-  }
+  (joined, separated) = (Hints.of(item_count, joins), Hints.of(item_count, joins + separations))
+  timing.within_ratio(
+    "{set_count.with_noun("set", "sets")}, with separations",
+    ratio: 8.0,
+    easy: () => fill_every_group(distances, joined),
+    hard: () => fill_every_group(distances, separated),
+  )
 }
 
 fn main() {

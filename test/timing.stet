@@ -1,5 +1,35 @@
-// What the scripts that time groupings share.
-import hinted { Distances, Grouping, Hint, Hints, NotFound }
+// How the scripts time the package. Each check compares two runs, so the machine's speed makes no
+// difference.
+import hinted { Distances, Grouping, Hint, Hints, Question }
+
+// A run can be held up by a busy machine, so a check only fails if this many tries all do.
+const tries = 5
+
+pub fn time<E>(run: fn() fails E) -> Duration {
+  start = Clock.monotonic()
+  run()
+  Clock.monotonic() - start
+}
+
+// Returns what `hard` does, and panics if that takes over `ratio` times as long as `easy`.
+pub fn within_ratio<T: Owned, E>(
+  title: Str,
+  ratio: F64,
+  easy: fn() fails E,
+  hard: fn() -> T fails E,
+) -> T {
+  for _ in 0..tries {
+    before = time(easy)
+    start = Clock.monotonic()
+    answer = hard()
+    after = Clock.monotonic() - start
+
+    Console.print("{title}: {after}, against {before}")
+    if after.float_seconds() <= before.float_seconds() * ratio { return answer }
+  }
+
+  panic("{title}: it took over {ratio} times as long as the easy run")
+}
 
 pub data Input { distances: Distances, hints: Hints, max_groups: Int }
 
@@ -24,36 +54,19 @@ pub fn cost(grouping: Grouping, measure: fn(Int, Int) -> F64) -> F64 {
   sum
 }
 
-// Groups the hard input, and panics if that takes over ten times as long as the easy one.
+// How many times as long a hard input may take as an easy one of the same size.
+const hard_ratio = 10.0
+
+// Returns the hard input's grouping.
 pub fn group_in_time(title: Str, easy: Input, hard: Input) -> Grouping {
-  in_time(title, easy, hard, input => hinted.group(input.distances, input.hints, input.max_groups))
+  within_ratio(title, hard_ratio, () => { _ = easy.group() }, () => hard.group())
 }
 
 pub fn ask_in_time(title: Str, easy: Input, hard: Input) {
-  asked = in_time("{title}, asking", easy, hard, input => {
-    hinted.next_question(input.distances, input.hints, input.max_groups)
-  })
-
+  asked = within_ratio("{title}, asking", hard_ratio, () => { _ = easy.ask() }, () => hard.ask())
   if asked is none { panic("nothing was asked") }
 }
 
-// It has five tries, in case the machine is busy.
-fn in_time<T: Owned>(
-  title: Str,
-  easy: Input,
-  hard: Input,
-  run: fn(Input) -> T fails NotFound,
-) -> T {
-  for _ in 0..5 {
-    start = Clock.monotonic()
-    _ = run(easy)
-    middle = Clock.monotonic()
-    answer = run(hard)
-    (before, after) = (middle - start, Clock.monotonic() - middle)
+fn Input.group(self) -> Grouping { hinted.group(@distances, @hints, @max_groups) }
 
-    Console.print("{title}: {after}, against {before}")
-    if after <= before * 10 { return answer }
-  }
-
-  panic("it took over ten times as long as the easy input")
-}
+fn Input.ask(self) -> Question? { hinted.next_question(@distances, @hints, @max_groups) }
