@@ -5,7 +5,7 @@ import ./distances { Distances }
 import ./group_limit
 import ./grouping { Grouping }
 import ./hints { Hints, is_allowed }
-import ./layout { Problem }
+import ./problem { Problem }
 import ./silhouette { Score }
 import ./solve { GroupLimit, NotFound, Options }
 import ./tangles { are_mutual }

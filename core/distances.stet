@@ -113,8 +113,21 @@ internal fn Distances.to_earlier(self, item: Int) -> [F64] {
   @triangle[row_start(item)..row_start(item) + item]
 }
 
-// The sum of the distances to these items from each item.
-internal fn Distances.sums_to(self, items: [Int]) -> List<F64> {
+// The sum of the distances between the pairs of these items. Each item's are added up by
+// themselves, since one long sum would round far more.
+internal fn Distances.sum_within(self, items: [Int]) -> F64 {
+  var sum = 0.0
+  for at, item in items { sum += items[..at].sum(earlier => @between(item, earlier)) }
+
+  sum
+}
+
+internal fn Distances.sum_between(self, these: [Int], those: [Int]) -> F64 {
+  these.sum(a => those.sum(b => @between(a, b)))
+}
+
+// For every item, the sum of its distances to these items.
+internal fn Distances.sums_for_all_items(self, items: [Int]) -> List<F64> {
   var sums = List.filled(@item_count, 0.0)
   for item in items {
     for earlier, distance in @to_earlier(item) { sums[earlier] += distance }
@@ -130,9 +143,9 @@ internal fn Distances.sums_to(self, items: [Int]) -> List<F64> {
   sums
 }
 
-// The same from just some items, which are in rising order. It reads each row at one go, as that's
-// far quicker when there are many of both.
-internal fn Distances.sums_from(self, sources: [Int], items: [Int]) -> List<F64> {
+// The same for just the `sources`, which are in rising order. It reads each row at one go, as
+// that's far quicker when there are many of both.
+internal fn Distances.sums_for_some_items(self, sources: [Int], items: [Int]) -> List<F64> {
   var sums = sources.map(source => {
     row = @to_earlier(source)
     items.sum(item => if item < source { row[item] } else { 0.0 })

@@ -2,7 +2,8 @@
 
 import ./aside { Aside }
 import ./hints { Hints }
-import ./layout { Layout, Problem }
+import ./layout { Layout }
+import ./problem { Problem }
 
 // The bundles at hand that may or may not belong with one of the anchors, least certain first. The
 // anchors are items that are all in different groups of the layout.
@@ -40,7 +41,7 @@ fn doubt(problem: Problem, layout: Layout, bundle: Int, ruled_out: Set<Int>) -> 
   var nearest = F64.infinity(), second = F64.infinity()
   for group in 0..problem.group_count {
     if ruled_out.has(group) { continue }
-    distance = layout.mean_distance(problem, bundle, group) else continue
+    distance = layout.mean_to_whole_group(problem, bundle, group) else continue
     if distance < nearest {
       (nearest, second) = (distance, nearest)
     } else if distance < second {
@@ -56,7 +57,7 @@ pub fn likeliest_first(problem: Problem, layout: Layout, bundle: Int, anchors: [
   claim every anchor in result { anchors.has(anchor) }
 
   anchors.sorted_by(anchor => {
-    layout.mean_distance(problem, bundle, layout.group_of_item(problem, anchor))
+    layout.mean_to_whole_group(problem, bundle, layout.group_of_item(problem, anchor))
       else panic("the anchor is another item of its group")
   })
 }

@@ -5,8 +5,8 @@ import ./distances { Distances }
 import ./group_limit
 import ./hint { Hint }
 import ./hints { Hints, is_allowed }
-import ./layout { Problem }
 import ./placement { Placement }
+import ./problem { Problem }
 import ./solve { GroupLimit, NotFound, Options }
 
 pub data Grouping {

@@ -4,90 +4,9 @@
 // layout costs the sum of its groups. For squared Euclidean distances, that's what k-means lowers.
 
 import bitset { BitSet }
-import ./bundles { Bundles }
-import ./distances { Distances }
 import ./gain { Gain }
-import ./hints { Hints }
+import ./problem { Problem }
 import ./sums { Sums }
-
-// What stays the same from one layout to the next.
-pub type Problem {
-  pub readonly distances: read Distances,
-  pub readonly bundles: read Bundles,
-  pub readonly group_count: Size,
-  // For each bundle, the sum of the distances between its own pairs of items.
-  inner: List<F64>,
-  // For each large bundle, the sum of the distances to its items from each item. A swap with every
-  // other group may have to weigh it.
-  to_large: Map<Int, List<F64>>,
-  // Each bundle's rivals again, for looking one up.
-  rival_sets: List<BitSet>,
-}
-
-// From this size on, those sums take no more than a sixteenth of the distances' memory.
-const large_size = 32
-
-pub fn Problem.new(distances: Distances, bundles: Bundles, group_count: Size) -> Problem {
-  inner = sums_within(distances, bundles)
-  to_large = sums_to_large(distances, bundles)
-  Problem { distances, bundles, group_count, inner, to_large, rival_sets: rival_sets(bundles) }
-}
-
-fn rival_sets(bundles: Bundles) -> List<BitSet> {
-  bundles.rivals.map(rivals => BitSet.of(rivals.map(rival => Size(rival))))
-}
-
-fn sums_within(distances: Distances, bundles: Bundles) -> List<F64> {
-  bundles.members.map(items => sum_within(distances, items))
-}
-
-fn sums_to_large(distances: Distances, bundles: Bundles) -> Map<Int, List<F64>> {
-  var to_large = Map<Int, List<F64>>()
-  for bundle, items in bundles.members {
-    if items.size < large_size { continue }
-    to_large[bundle] =
-      List.filled_by(bundles.of_item.size, item => sum_between(distances, [item], items))
-  }
-
-  to_large
-}
-
-// The sums don't depend on the limit, so one problem serves a whole range of limits.
-pub fn Problem.set_limit(edit self, max_groups: Int) {
-  @group_count = min(max_groups, @bundles.count())
-}
-
-// The sum of the distances from a bundle's items to some others.
-fn Problem.sum_from(self, bundle: Int, others: [Int]) -> F64 {
-  sums = @to_large.get(bundle) else return sum_between(@distances, @bundles.members[bundle], others)
-  others.sum(other => sums[other])
-}
-
-pub spec fn Problem.is_for(self, hints: Hints, max_groups: Int) -> Bool {
-  @bundles.are_of(hints) and @group_count == min(max_groups, @bundles.count())
-}
-
-// Whether this is the problem that the hints give, whatever the limit.
-pub spec fn Problem.is_made_from(self, hints: Hints) -> Bool {
-  (Bundles.of(hints) returns _)
-    and (Problem.new(@distances, Bundles.of(hints), 0) returns _)
-    and @has_same_items(Problem.new(@distances, Bundles.of(hints), 0))
-}
-
-// Whether the two differ in nothing but the limit.
-pub spec fn Problem.has_same_items(self, other: Problem) -> Bool {
-  identical(self, Problem { ..other, group_count: @group_count })
-}
-
-// Each item's distances are added up by themselves, since one long sum would round far more.
-fn sum_within(distances: Distances, items: [Int]) -> F64 {
-  var sum = 0.0
-  for at, item in items {
-    sum += items[..at].sum(earlier => distances.between(item, earlier))
-  }
-
-  sum
-}
 
 // How many items a set has, and the sum of the distances between its pairs.
 data Tally { size: Int, within: F64 }
@@ -147,15 +66,17 @@ pub fn Layout.group_of_item(self, problem: Problem, item: Int) -> Int {
   @group_of[problem.bundles.of_item[item]]
 }
 
-// The mean distance from a bundle's items to a group's, or none if the group has no other items.
-pub fn Layout.mean_distance(self, problem: Problem, bundle: Int, group: Int) -> F64? {
+// The mean distance from a bundle's items to all of a group's, as doubt and likeliness use it. In
+// the bundle's own group that counts the items themselves, each at 0 from itself. It's none if the
+// group has no other items.
+pub fn Layout.mean_to_whole_group(self, problem: Problem, bundle: Int, group: Int) -> F64? {
   (items, size) = (problem.bundles.members[bundle][..], @tallies[group].size)
   if size == 0 or (group == @group_of[bundle] and size == items.size) { return none }
-  @sum_to(group, items) / F64(items.size * size)
+  @sum_to_group(group, items) / F64(items.size * size)
 }
 
-// The mean distance from an item, which is in the group `own`, to the other items of a group. It's
-// none if there aren't any.
+// The mean distance from an item, which is in the group `own`, to the other items of a group, as a
+// fit uses it. So the item itself never counts. It's none if there aren't any others.
 pub fn Layout.mean_to_others(self, item: Int, own: Int, group: Int) -> F64? {
   others = @tallies[group].size - (if group == own { 1 } else { 0 })
   if others == 0 { none } else { @to_group[group].from_item[item] / F64(others) }
@@ -254,7 +175,7 @@ fn Layout.better_group(self, problem: Problem, bundle: Int, fine: F64) -> Int? {
   (own, inner) = (@group_of[bundle], problem.inner[bundle])
 
   // The sum to the bundle's own group counts each of its own pairs twice.
-  leaving = @tallies[own].gain(-items.size, @sum_to(own, items) - inner, 0.0)
+  leaving = @tallies[own].gain(-items.size, @sum_to_group(own, items) - inner, 0.0)
   var rivals_in = List.filled(@tallies.size, 0)
   for rival in problem.bundles.rivals[bundle] { rivals_in[@group_of[rival]] += 1 }
 
@@ -266,7 +187,7 @@ fn Layout.better_group(self, problem: Problem, bundle: Int, fine: F64) -> Int? {
 
     // No group can gain more than it costs, and that's far quicker to read than a sum.
     if more_clashes > 0 and leaving.amount + tally.cost() <= fined { continue }
-    var gain = leaving.plus(tally.gain(items.size, 0.0, @sum_to(group, items) + inner))
+    var gain = leaving.plus(tally.gain(items.size, 0.0, @sum_to_group(group, items) + inner))
     gain.amount -= fined
     if gain.amount > best_gain and gain.is_real() { (best, best_gain) = (group, gain.amount) }
   }
@@ -379,8 +300,8 @@ fn Layout.roughly_swapped(self, problem: Problem, limit: Int) -> List<Int> {
 // How much nearer a bundle is to the group `to` than to `from`. Neither is empty.
 fn Layout.pull(self, problem: Problem, bundle: Int, from: Int, to: Int) -> Gain {
   items = problem.bundles.members[bundle]
-  leaving = Gain.of(@sum_to(from, items)).shared_by(@tallies[from].size)
-  leaving.plus(Gain.of(-@sum_to(to, items)).shared_by(@tallies[to].size))
+  leaving = Gain.of(@sum_to_group(from, items)).shared_by(@tallies[from].size)
+  leaving.plus(Gain.of(-@sum_to_group(to, items)).shared_by(@tallies[to].size))
 }
 
 // The bundles that rivalries link to this one, within its group and one other. It may stop once it
@@ -417,10 +338,10 @@ fn Layout.swap_helps(self, problem: Problem, chain: [Int], own: Int, other: Int)
   // Distances are quickest to read from each item to earlier ones, in order.
   for bundle in chain.sorted() {
     if @group_of[bundle] == own {
-      across += problem.sum_from(bundle, into.items)
+      across += problem.sum_to_bundle(bundle, into.items)
       out.add(problem, bundle)
     } else {
-      across += problem.sum_from(bundle, out.items)
+      across += problem.sum_to_bundle(bundle, out.items)
       into.add(problem, bundle)
     }
   }
@@ -440,14 +361,14 @@ fn Layout.swap_helps(self, problem: Problem, chain: [Int], own: Int, other: Int)
 // What a group gains if one part leaves it and another comes in. `across` is the sum between the
 // two.
 fn Layout.traded(self, problem: Problem, group: Int, out: Part, into: Part, across: F64) -> Gain {
-  var to_rest = @sum_to(group, into.items) - across
+  var to_rest = @sum_to_group(group, into.items) - across
 
   // The subtraction may lose too many digits, as it does when two rivals are hugely far apart.
   if to_rest < across * 0.1 {
-    to_rest = sum_between(problem.distances, into.items, @staying(group, out))
+    to_rest = problem.distances.sum_between(into.items, @staying(group, out))
   }
 
-  lost = @sum_to(group, out.items) - out.within
+  lost = @sum_to_group(group, out.items) - out.within
   @tallies[group].gain(into.items.size - out.items.size, lost, to_rest + into.within)
 }
 
@@ -475,26 +396,23 @@ fn Layout.staying(self, group: Int, out: Part) -> List<Int> {
 data Part { items: List<Int> = [], within: F64 = 0.0 }
 
 fn Part.add(edit self, problem: Problem, bundle: Int) {
-  @within += problem.inner[bundle] + problem.sum_from(bundle, @items)
+  @within += problem.inner[bundle] + problem.sum_to_bundle(bundle, @items)
   @items.extend(problem.bundles.members[bundle])
 }
 
-fn sum_between(distances: Distances, these: [Int], those: [Int]) -> F64 {
-  these.sum(a => those.sum(b => distances.between(a, b)))
-}
-
-fn Layout.sum_to(self, group: Int, items: [Int]) -> F64 {
+// The sum of the distances to a group's items from these, which may be in it.
+fn Layout.sum_to_group(self, group: Int, items: [Int]) -> F64 {
   items.sum(item => @to_group[group].from_item[item])
 }
 
 fn Layout.move(edit self, problem: Problem, bundle: Int, to: Int) {
   items = problem.bundles.members[bundle]
   from = replace(edit @group_of[bundle], to)
-  to_items = problem.distances.sums_to(items)
+  to_items = problem.distances.sums_for_all_items(items)
   @to_group[from].remove(problem.distances, items, to_items)
   @to_group[to].add(items, to_items)
   for group in [from, to] {
     own = @to_group[group].items
-    @tallies[group] = Tally { size: own.size, within: @sum_to(group, own) / 2.0 }
+    @tallies[group] = Tally { size: own.size, within: @sum_to_group(group, own) / 2.0 }
   }
 }

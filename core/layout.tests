@@ -1,6 +1,9 @@
 import random
+import ./bundles { Bundles }
+import ./distances { Distances }
 import ./hint { Hint }
 import ./hints { Hints }
+import ./problem { large_size }
 
 // The cost, straight from its definition.
 fn plain_cost(problem: Problem, group_of: [Int]) -> F64 {
@@ -133,7 +136,7 @@ test "a layout's sums stay true, whatever has passed through them" (seed: u32, s
     for group in 0..group_count {
       expect is_close(layout.tallies[group].cost(), fresh.tallies[group].cost())
       for item in 0..count {
-        expect is_close(layout.sum_to(group, [item]), fresh.sum_to(group, [item]))
+        expect is_close(layout.sum_to_group(group, [item]), fresh.sum_to_group(group, [item]))
       }
     }
   }

@@ -13,7 +13,8 @@ import ./group_limit
 import ./grouping
 import ./hint { Hint, obeys }
 import ./hints { Hints, is_allowed, placed_items_are_known }
-import ./layout { Layout, Problem }
+import ./layout { Layout }
+import ./problem { Problem }
 import ./search { Budget }
 import ./solve { GroupLimit, NotFound, Options }
 

@@ -1,7 +1,7 @@
 // Makes a first guess at the groups from the distances and the joins, ignoring the separations.
 
 import random
-import ./layout { Problem }
+import ./problem { Problem }
 
 // How many items compete to be each seed.
 const tries_per_seed = 5

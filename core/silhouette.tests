@@ -1,7 +1,7 @@
 import ./distances { Distances }
 import ./hint { Hint }
 import ./hints { Hints }
-import ./layout { Problem }
+import ./problem { Problem }
 
 // The items lie on a line, and `group_of` puts each bundle in one of four groups.
 fn fits_of(places: [Int], group_of: [Int], given: [Hint] = []) -> List<F64> {

@@ -4,7 +4,8 @@ import random
 import ./bundles { Bundles }
 import ./group_limit
 import ./hints { Hints }
-import ./layout { Layout, Problem }
+import ./layout { Layout }
+import ./problem { Problem }
 import ./search
 import ./seeding
 import ./tangles { are_mutual }

@@ -37,7 +37,7 @@ pub fn Sums.remove(edit self, distances: Distances, items: [Int], to_items: [F64
     if has_fallen(sum, @peaks[item]) { fallen.push(item) }
   }
 
-  for at, sum in distances.sums_from(fallen, @items) {
+  for at, sum in distances.sums_for_some_items(fallen, @items) {
     (@from_item[fallen[at]], @peaks[fallen[at]]) = (sum, 0.0)
   }
 }
