@@ -4,7 +4,9 @@ import random
 import ./bundles { Bundles }
 import ./group_limit
 import ./hints { Hints }
+import ./improve
 import ./layout { Layout }
+import ./moves
 import ./problem { Problem }
 import ./search
 import ./seeding
@@ -69,10 +71,10 @@ pub fn best_layout(problem: Problem, options: Options) -> Layout fails NotFound 
   var rng = random.new(options.seed), best: Layout? = none
   var budget = search.Budget.new(options.search_limit, options.seed)
   for _ in 0..options.starts {
-    guess = layout.ease(problem, seeding.guess(problem, edit rng))
+    guess = moves.ease(problem, seeding.guess(problem, edit rng))
     match search.place(problem.bundles.rivals, problem.group_count, guess, edit budget) {
       :found(start) => {
-        improved = layout.improve(problem, start)
+        improved = improve.to_local_optimum(problem, start)
         if best is some(kept) and not improved.beats(kept) { continue }
         best = improved
       }
