@@ -3,6 +3,7 @@
 // That's a *chain* (a Kempe chain).
 
 import bitset { BitSet }
+import ./agenda { Agenda }
 import ./layout { Layout }
 import ./problem { Problem }
 import ./skip
@@ -10,9 +11,6 @@ import ./trade
 
 // The chains that one pass weighs differ in length by less than this factor.
 const length_ratio = 8
-
-// Once one swap has led to this many, it's worth trying to skip ahead.
-const long_run = 16
 
 // Weighing a chain takes the square of its length, so longer ones wait until no shorter one helps.
 // Returns how many swaps it made.
@@ -36,18 +34,15 @@ fn swap_chains(
   limit: Int,
 ) -> Pass {
   count = problem.bundles.count()
-  var pass = Pass {}, waiting = List.filled_by(count, at => count - 1 - at)
+  var pass = Pass {}, agenda = Agenda.new(count)
 
   // For each bundle, the groups that its chain has been followed into.
   var followed = List.filled(count, BitSet.new())
 
-  // A run is the swaps that follow from one bundle's first visit.
-  var unvisited = count, run = 0, patience = long_run
-  while waiting.pop() is some(bundle) {
-    if waiting.size < unvisited { (unvisited, run) = (waiting.size, 0) }
-    if run >= patience {
+  while agenda.next() is some(bundle) {
+    if agenda.is_in_long_run() {
       if skip.ahead(problem, edit layout, limit) { return pass }
-      patience *= 4
+      agenda.back_off()
     }
 
     for rival in problem.bundles.rivals[bundle] {
@@ -69,11 +64,8 @@ fn swap_chains(
         followed[link].clear()
       }
 
-      // One swap often makes way for the next, all along a run of separations. Following that up at
-      // once saves a pass for each step.
-      waiting.extend(chain)
+      agenda.follow_up(chain)
       pass.swaps += 1
-      run += 1
     }
   }
 
