@@ -29,7 +29,7 @@ pub type Grouping = grouping.Grouping
 pub type Placement = placement.Placement
 pub type Question = question.Question
 pub type Turn = question.Turn
-pub type GroupLimit = solve.GroupLimit
+pub type GroupLimit = group_limit.GroupLimit
 pub type GroupRange = choice.GroupRange
 pub type Choice = choice.Choice
 pub type Trial = trial.Trial

@@ -1,9 +1,9 @@
-// A placement of bundles that's partly made, as a backtracking search keeps it.
+// The groups of the bundles that a backtracking search has placed so far.
 
 pub const unplaced = -1
 
 // Whether each bundle is in one of the groups, and no two rivals share one.
-pub spec fn fits(group_of: [Int], rivals: [List<Int>], group_count: Int) -> Bool {
+pub spec fn is_solution(group_of: [Int], rivals: [List<Int>], group_count: Int) -> Bool {
   group_of.size == rivals.size
     and (every group in group_of { 0 <= group < group_count })
     and every bundle, others in rivals {
@@ -18,9 +18,11 @@ spec fn extends(whole: [Int], partial: [Int]) -> Bool {
     and every bundle, group in partial { group == unplaced or whole[bundle] == group }
 }
 
-// Whether the unplaced bundles can be placed so that everything fits.
+// Whether the unplaced bundles can be placed so as to make a solution.
 pub spec fn can_finish(partial: [Int], rivals: [List<Int>], group_count: Int) -> Bool {
-  any whole: List<Int> { fits(whole, rivals, group_count) and extends(whole, partial) }
+  any whole: List<Int> {
+    is_solution(whole, rivals, group_count) and extends(whole, partial)
+  }
 }
 
 pub type Board {
@@ -33,7 +35,7 @@ pub type Board {
   waiting: List<Set<Int>>,
 }
 
-// Whether the counts agree with the placement.
+// Whether the counts agree with the bundles' groups.
 pub spec fn Board.is_right(self, rivals: [List<Int>], group_count: Int) -> Bool {
   @group_of.size == rivals.size
     and @rivals_in.size == rivals.size
@@ -159,7 +161,7 @@ pub fn Board.groups_to_try(
 
   if @rivals_in[bundle][preferred] == 0 { groups.push(preferred) }
   prove every whole: List<Int> {
-    if fits(whole, rivals, group_count) and extends(whole, @group_of) {
+    if is_solution(whole, rivals, group_count) and extends(whole, @group_of) {
       any group in groups {
         can_finish(@group_of.with_item_at(bundle, group), rivals, group_count)
       }
@@ -190,7 +192,7 @@ proof fn finish_by_swapping(
   bundle: Int,
   tried: Int,
 ) {
-  require fits(whole, rivals, group_count),
+  require is_solution(whole, rivals, group_count),
     extends(whole, partial),
     0 <= bundle < whole.size <= 1 << 48
   require stands_for(tried, whole[bundle], partial, group_count)
@@ -199,7 +201,8 @@ proof fn finish_by_swapping(
   own = whole[bundle]
   swapped =
     whole.map(group => if group == own { tried } else if group == tried { own } else { group })
-  prove fits(swapped, rivals, group_count) and extends(swapped, partial.with_item_at(bundle, tried))
+  prove is_solution(swapped, rivals, group_count)
+    and extends(swapped, partial.with_item_at(bundle, tried))
 }
 
 pub fn Board.put(edit self, bundle: Int, group: Int, rivals: [List<Int>]) {

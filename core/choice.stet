@@ -2,12 +2,12 @@
 
 import ./bundles { Bundles }
 import ./distances { Distances }
-import ./group_limit
+import ./group_limit { GroupLimit }
 import ./grouping { Grouping }
 import ./hints { Hints, is_allowed }
 import ./problem { Problem }
 import ./silhouette { Score }
-import ./solve { GroupLimit, NotFound, Options }
+import ./solve { NotFound, Options }
 import ./tangles { are_mutual }
 import ./trial { Trial }
 

@@ -1,10 +1,13 @@
-// What it means for hints to need more groups than are allowed, and why what the search learns
-// about bundles holds for the items too. Nothing here runs.
+// The limit on groups, and what it means for hints to need more. The proofs show why what the
+// search learns about bundles holds for the items too.
 
 import ./bundles { Bundles }
 import ./hint { Hint, obeys }
 import ./hints { Hints, is_allowed }
-import ./search { fits_among }
+import ./search { is_solution_for }
+
+// The most groups that there may be.
+pub type GroupLimit = Int where it >= 1
 
 // Whether no way to put these items in the allowed groups obeys the hints that are about them
 // alone.
@@ -32,8 +35,10 @@ pub proof fn each_needs_a_group(blamed: List<Int>, rivals: [List<Int>], group_co
 
   claim search.need_more_groups(blamed, rivals, group_count)
 
-  prove every group_of: List<Int> { not fits_among(blamed, group_of, rivals, group_count) } by {
-    if fits_among(blamed, group_of, rivals, group_count) {
+  prove every group_of: List<Int> {
+    not is_solution_for(blamed, group_of, rivals, group_count)
+  } by {
+    if is_solution_for(blamed, group_of, rivals, group_count) {
       pigeonhole_in_range(
         blamed.map(bundle => group_of.get(bundle) else 0),
         group => group,
@@ -59,12 +64,12 @@ pub proof fn blame_the_items(
   prove every item, bundle in bundles.of_item { items.has(item) == blamed.has(bundle) }
 
   // A group for each bundle would have been enough, so the search had all the allowed groups.
-  prove fits_among(blamed, range_list(0, bundles.count()), bundles.rivals, bundles.count())
+  prove is_solution_for(blamed, range_list(0, bundles.count()), bundles.rivals, bundles.count())
   prove every group_of: List<Int> { not suits(group_of, items, hints, max_groups) } by {
     if suits(group_of, items, hints, max_groups) {
       // With each other bundle in a group of its own, below 0, all the hints would be obeyed.
       whole = filled_in(group_of, items, bundles.of_item)
-      prove fits_among(blamed, of_bundles(whole, bundles, hints), bundles.rivals, max_groups)
+      prove is_solution_for(blamed, of_bundles(whole, bundles, hints), bundles.rivals, max_groups)
     }
   }
 }
@@ -92,17 +97,17 @@ spec fn of_bundles(group_of: [Int], bundles: Bundles, hints: Hints) -> [Int] {
 }
 
 // Where the search finds no room for the bundles, there's no grouping of the items.
-pub proof fn rule_out(outcome: search.Outcome, bundles: Bundles, hints: Hints, group_count: Int) {
+pub proof fn rule_out(verdict: search.Verdict, bundles: Bundles, hints: Hints, group_count: Int) {
   require bundles.are_of(hints)
-  require if outcome is :impossible(blamed) {
+  require if verdict is :impossible(blamed) {
     search.need_more_groups(blamed, bundles.rivals, group_count)
   }
 
   claim every group_of: List<Int> {
-    if is_allowed(group_of, hints, group_count) { outcome is not :impossible(_) }
+    if is_allowed(group_of, hints, group_count) { verdict is not :impossible(_) }
   } by {
-    prove if outcome is :impossible(blamed) {
-      fits_among(blamed, of_bundles(group_of, bundles, hints), bundles.rivals, group_count)
+    prove if verdict is :impossible(blamed) {
+      is_solution_for(blamed, of_bundles(group_of, bundles, hints), bundles.rivals, group_count)
     }
   }
 }

@@ -2,12 +2,12 @@
 
 import ./bundles { Bundles }
 import ./distances { Distances }
-import ./group_limit
+import ./group_limit { GroupLimit }
 import ./hint { Hint }
 import ./hints { Hints, is_allowed }
 import ./placement { Placement }
 import ./problem { Problem }
-import ./solve { GroupLimit, NotFound, Options }
+import ./solve { NotFound, Options }
 
 pub data Grouping {
   // Each item's group. The groups are numbered from 0, in order of their first items.

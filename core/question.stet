@@ -9,14 +9,14 @@ import ./bundles { Bundles }
 import ./choice { GroupRange }
 import ./distances { Distances }
 import ./doubt
-import ./group_limit
+import ./group_limit { GroupLimit }
 import ./grouping
 import ./hint { Hint, obeys }
 import ./hints { Hints, is_allowed, placed_items_are_known }
 import ./layout { Layout }
 import ./problem { Problem }
 import ./search { Budget }
-import ./solve { GroupLimit, NotFound, Options }
+import ./solve { NotFound, Options }
 
 // Does `item`, whose place is in doubt, belong with `other`?
 pub data Question { item: Int, other: Int }
@@ -267,13 +267,13 @@ fn first_open(
         return :open(question, group_of)
       }
 
-      outcome: search.Outcome = if budget.steps == 0 {
+      verdict: search.Verdict = if budget.steps == 0 {
         :gave_up
       } else {
         suppose(problem, layout, known, question.answer(not is_together), edit budget)
       }
 
-      match outcome {
+      match verdict {
         :found(group_of) => return :open(question, group_of)
         :impossible(_) => {
           proof group_limit.needs_no_spare_groups(
@@ -400,7 +400,7 @@ fn suppose(
   known: Hints,
   hint: Hint,
   edit budget: Budget,
-) -> search.Outcome {
+) -> search.Verdict {
   claim if result is :impossible(_) { not is_possible(hint, known, problem.group_count) }
 
   var supposed = copy known
@@ -410,8 +410,8 @@ fn suppose(
 
   held_back = budget.steps - budget.steps.ceil_div(4)
   budget.steps -= held_back
-  outcome = search.place(bundles.rivals, problem.group_count, preferred, edit budget)
+  verdict = search.place(bundles.rivals, problem.group_count, preferred, edit budget)
   budget.steps += held_back
-  proof group_limit.rule_out(outcome, bundles, supposed, problem.group_count)
-  if outcome is :found(groups) { :found(grouping.item_groups(bundles, groups)) } else { outcome }
+  proof group_limit.rule_out(verdict, bundles, supposed, problem.group_count)
+  if verdict is :found(groups) { :found(grouping.item_groups(bundles, groups)) } else { verdict }
 }

@@ -1,4 +1,4 @@
-// Looks for a placement that keeps rivals apart by mending one that doesn't. That finds answers in
+// Looks for a way to keep rivals apart by mending one that doesn't. That finds answers in
 // tangles that are far too large to try in full, but it can never show that there's none.
 
 import random

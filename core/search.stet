@@ -2,11 +2,11 @@
 // which can take exponential time, so the search has a budget.
 
 import random
-import ./board { Board, can_finish, fits, unplaced }
+import ./board { Board, can_finish, is_solution, unplaced }
 import ./repair { Repair }
 import ./tangles { are_mutual }
 
-pub type Outcome =
+pub type Verdict =
   // Each bundle's group.
   | found(List<Int>)
   // The rivalries among these bundles alone need more groups.
@@ -19,7 +19,7 @@ pub data Budget { steps: Int, rng: random.Rng }
 pub fn Budget.new(steps: Size, seed: Int) -> Budget { Budget { steps, rng: random.new(seed) } }
 
 // Whether these bundles are each in one of the groups, and no two rivals among them share one.
-pub spec fn fits_among(
+pub spec fn is_solution_for(
   bundles: [Int],
   group_of: [Int],
   rivals: [List<Int>],
@@ -38,7 +38,7 @@ pub spec fn fits_among(
 
 pub spec fn need_more_groups(bundles: [Int], rivals: [List<Int>], group_count: Int) -> Bool {
   (every bundle in bundles { 0 <= bundle < rivals.size })
-    and every group_of: List<Int> { not fits_among(bundles, group_of, rivals, group_count) }
+    and every group_of: List<Int> { not is_solution_for(bundles, group_of, rivals, group_count) }
 }
 
 // A bundle gets its preferred group where that's easy.
@@ -47,7 +47,7 @@ pub fn place(
   group_count: Size,
   preferred: [Int],
   edit budget: Budget,
-) -> Outcome {
+) -> Verdict {
   require preferred.size == rivals.size
   proved require are_mutual(rivals)
   claim if result is :impossible(bundles) { need_more_groups(bundles, rivals, group_count) }
@@ -59,9 +59,11 @@ pub fn place(
     match untangle(tangle.rivals, group_count, tangle.bundles.map(b => preferred[b]), edit budget) {
       :found(groups) => for at, bundle in tangle.bundles { group_of[bundle] = groups[at] }
       :impossible(_) => {
-        prove every way: List<Int> { not fits_among(tangle.bundles, way, rivals, group_count) } by {
-          if fits_among(tangle.bundles, way, rivals, group_count) {
-            prove fits(
+        prove every way: List<Int> {
+          not is_solution_for(tangle.bundles, way, rivals, group_count)
+        } by {
+          if is_solution_for(tangle.bundles, way, rivals, group_count) {
+            prove is_solution(
               tangle.bundles.map(bundle => way.get(bundle) else 0),
               tangle.rivals,
               group_count,
@@ -82,7 +84,7 @@ pub fn place(
   :found(group_of)
 }
 
-// A bundle with fewer rivals than there are groups always has room, so it can be set aside, and
+// A bundle with fewer rivals than there are groups always has room, so it can wait, and
 // that may make its rivals easy too. They have to be placed last, in the opposite order.
 fn easy_bundles(rivals: [List<Int>], group_count: Size) -> List<Int> {
   var rivals_left = rivals.map(others => Int(others.size)), easy = List<Int>(), done = 0
@@ -111,8 +113,8 @@ fn free_group(rivals: [Int], group_of: [Int], preferred: Int) -> Int {
   group
 }
 
-spec fn can_fit(rivals: [List<Int>], group_count: Int) -> Bool {
-  any group_of: List<Int> { fits(group_of, rivals, group_count) }
+spec fn has_solution(rivals: [List<Int>], group_count: Int) -> Bool {
+  any group_of: List<Int> { is_solution(group_of, rivals, group_count) }
 }
 
 // Mending stays close to the preferred groups, and only backtracking can rule a tangle out. There's
@@ -122,8 +124,8 @@ fn untangle(
   group_count: Size,
   preferred: [Int],
   edit budget: Budget,
-) -> Outcome {
-  claim if result is :impossible(_) { not can_fit(rivals, group_count) }
+) -> Verdict {
+  claim if result is :impossible(_) { not has_solution(rivals, group_count) }
   claim if result is :gave_up { budget.steps == 0 }
 
   var repair = Repair.new(rivals, group_count, preferred), turn = 4 * rivals.size
@@ -138,69 +140,64 @@ fn untangle(
 
     allowed = min(turn, budget.steps)
     var left = allowed
-    outcome = backtrack(rivals, group_count, preferred, edit left)
+    verdict = backtrack(rivals, group_count, preferred, edit left)
     budget.steps -= allowed - left
-    if outcome is not :gave_up or budget.steps == 0 { return outcome }
+    if verdict is not :gave_up or budget.steps == 0 { return verdict }
     turn *= 2
   }
 }
 
 // A bundle that the search has reached, and the groups left to try for it, with the best last.
-data Choice { bundle: Int, untried: List<Int> }
+data Fork { bundle: Int, untried: List<Int> }
 
-// Tries every placement, taking next the bundle that's barred from the most groups (DSATUR).
-fn backtrack(rivals: [List<Int>], group_count: Size, preferred: [Int], edit steps: Int) -> Outcome {
-  claim if result is :impossible(_) { not can_fit(rivals, group_count) }
+// Tries every way, taking next the bundle that's barred from the most groups (DSATUR).
+fn backtrack(rivals: [List<Int>], group_count: Size, preferred: [Int], edit steps: Int) -> Verdict {
+  claim if result is :impossible(_) { not has_solution(rivals, group_count) }
 
-  var board = Board.new(rivals, group_count), trail = List<Choice>()
+  var board = Board.new(rivals, group_count), trail = List<Fork>()
   while board.most_barred(rivals) is some(bundle) {
     invariant every made in trail { 0 <= made.bundle < rivals.size }
 
-    // If anything fits, the search hasn't yet passed the last placement that does.
-    invariant if can_fit(rivals, group_count) {
+    // If there's a solution, the search hasn't yet passed the last one.
+    invariant if has_solution(rivals, group_count) {
       can_finish(board.group_of, rivals, group_count)
         or can_recover(board.group_of, trail, rivals, group_count)
     }
 
-    var choice = Choice {
+    var fork = Fork {
       bundle,
       untried: board.groups_to_try(bundle, preferred[bundle], proof_only(rivals)),
     }
 
-    while choice.untried.is_empty() {
-      invariant if can_fit(rivals, group_count) {
-        has_way_out(board.group_of, choice, rivals, group_count)
+    while fork.untried.is_empty() {
+      invariant if has_solution(rivals, group_count) {
+        has_way_out(board.group_of, fork, rivals, group_count)
           or can_recover(board.group_of, trail, rivals, group_count)
       }
 
-      choice = trail.pop() else return :impossible(List.filled_by(rivals.size, at => at))
+      fork = trail.pop() else return :impossible(List.filled_by(rivals.size, at => at))
       if steps == 0 { return :gave_up }
       steps -= 1
-      board.lift(choice.bundle, rivals)
+      board.lift(fork.bundle, rivals)
     }
 
-    group = choice.untried.remove(choice.untried.size - 1)
-    board.put(choice.bundle, group, rivals)
-    trail.push(choice)
+    group = fork.untried.remove(fork.untried.size - 1)
+    board.put(fork.bundle, group, rivals)
+    trail.push(fork)
   }
 
   :found(board.group_of)
 }
 
-// Whether one of the choice's untried groups leads to a placement that fits.
-spec fn has_way_out(partial: [Int], choice: Choice, rivals: [List<Int>], group_count: Int) -> Bool {
-  0 <= choice.bundle < partial.size and any group in choice.untried {
-    can_finish(partial.with_item_at(choice.bundle, group), rivals, group_count)
+// Whether one of the fork's untried groups leads to a solution.
+spec fn has_way_out(partial: [Int], fork: Fork, rivals: [List<Int>], group_count: Int) -> Bool {
+  0 <= fork.bundle < partial.size and any group in fork.untried {
+    can_finish(partial.with_item_at(fork.bundle, group), rivals, group_count)
   }
 }
 
-// Whether going back along the trail comes to a choice that has a way out.
-spec fn can_recover(
-  partial: [Int],
-  trail: [Choice],
-  rivals: [List<Int>],
-  group_count: Int,
-) -> Bool {
+// Whether going back along the trail comes to a fork that has a way out.
+spec fn can_recover(partial: [Int], trail: [Fork], rivals: [List<Int>], group_count: Int) -> Bool {
   last = trail.last() else return false
   if not 0 <= last.bundle < partial.size { return false }
   before = partial.with_item_at(last.bundle, unplaced)

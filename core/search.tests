@@ -35,13 +35,13 @@ test "the search agrees with trying everything" (seed: u32) {
   preferred = List.filled_by(count, _ => rng.below(group_count))
 
   // Mending usually finds an answer first, so backtracking is also tried by itself.
-  outcome = if each(true, false) {
+  verdict = if each(true, false) {
     place(rivals_of(count, pairs), group_count, preferred, edit budget)
   } else {
     backtrack(rivals_of(count, pairs), group_count, preferred, edit budget.steps)
   }
 
-  match outcome {
+  match verdict {
     :found(group_of) => {
       expect group_of.size == count and group_of.all(group => 0 <= group < group_count)
       expect pairs.all(((a, b)) => group_of[a] != group_of[b])
@@ -62,8 +62,8 @@ test "preferences that keep rivals apart are kept, at no cost" {
 
 test "an odd ring doesn't fit in two groups, and what hangs off it isn't blamed" {
   var budget = Budget.new(100, 0)
-  outcome = place(rivals_of(7, ring(5) + [(4, 5)]), 2, List.filled(7, 0), edit budget)
-  expect outcome is :impossible(bundles) and bundles.sorted() == [0, 1, 2, 3, 4]
+  verdict = place(rivals_of(7, ring(5) + [(4, 5)]), 2, List.filled(7, 0), edit budget)
+  expect verdict is :impossible(bundles) and bundles.sorted() == [0, 1, 2, 3, 4]
 }
 
 test "a search that runs out of budget doesn't say that there's no way" {
@@ -85,8 +85,8 @@ test "a tangle that's too large to try in full is mended from a rough guess" {
   }
 
   rough = List.filled_by(400, bundle => if rng.chance(0.7) { bundle % 5 } else { rng.below(5) })
-  outcome = place(rivals_of(400, pairs.keys()), 5, rough, edit budget)
-  expect outcome is :found(group_of) and pairs.all(((a, b)) => group_of[a] != group_of[b])
+  verdict = place(rivals_of(400, pairs.keys()), 5, rough, edit budget)
+  expect verdict is :found(group_of) and pairs.all(((a, b)) => group_of[a] != group_of[b])
 }
 
 // Mycielski's graph of 23 bundles, which needs five groups although no three are mutual rivals.
@@ -113,6 +113,6 @@ test "a small tangle is ruled out before a large one uses up the budget" {
     for a in 23..b { pairs.push((a, b)) }
   }
 
-  outcome = place(rivals_of(28, pairs), 4, List.filled(28, 0), edit budget)
-  expect outcome is :impossible(bundles) and bundles.sorted() == [23, 24, 25, 26, 27]
+  verdict = place(rivals_of(28, pairs), 4, List.filled(28, 0), edit budget)
+  expect verdict is :impossible(bundles) and bundles.sorted() == [23, 24, 25, 26, 27]
 }

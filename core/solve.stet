@@ -2,7 +2,7 @@
 
 import random
 import ./bundles { Bundles }
-import ./group_limit
+import ./group_limit { GroupLimit }
 import ./hints { Hints }
 import ./improve
 import ./layout { Layout }
@@ -11,8 +11,6 @@ import ./problem { Problem }
 import ./search
 import ./seeding
 import ./tangles { are_mutual }
-
-pub type GroupLimit = Int where it >= 1
 
 pub data Options {
   // The same input and seed always give the same result.

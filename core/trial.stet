@@ -1,7 +1,8 @@
 // The report on the limits that were tried, and the rule that chooses among them.
 
+import ./group_limit { GroupLimit }
 import ./silhouette { Score }
-import ./solve { GroupLimit, NotFound }
+import ./solve { NotFound }
 
 // What came of grouping with one limit.
 pub data Trial { limit: GroupLimit, outcome: Outcome }
