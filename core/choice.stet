@@ -59,9 +59,7 @@ pub fn find(distances: Distances, hints: Hints, range: GroupRange, options: Opti
 
   claim if hints.anchors.size > range.highest { fails NotFound(:too_few_groups(_)) }
 
-  bundles = Bundles.of(hints)
-  solve.check_room(hints, bundles, range.highest)
-  var problem = Problem.new(distances, bundles, min(range.highest, bundles.count()))
+  var problem = solve.prepare(distances, hints, range.highest)
   (chosen, trials) = try_each(edit problem, hints, range, options)
   Choice {
     grouping: grouping.marked(chosen.group_of, hints, range.highest),
@@ -160,11 +158,12 @@ fn group_count(group_of: [Int]) -> Size {
 }
 
 // What a limit gives when it's the only one, and shares nothing with others. Only claims call this.
+// It takes its own first steps, and not `solve.prepare`'s, so that a slip there can't change both.
 fn alone(distances: Distances, hints: Hints, limit: GroupLimit, options: Options) -> Candidate
     fails NotFound {
   bundles = Bundles.of(hints)
   solve.check_room(hints, bundles, limit)
-  Candidate.of(Problem.new(distances, bundles, min(limit, bundles.count())), hints, limit, options)
+  Candidate.of(Problem.new(distances, bundles, limit), hints, limit, options)
 }
 
 // That's just the grouping, or the failure, that a caller gets with the single limit.

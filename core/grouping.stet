@@ -6,7 +6,6 @@ import ./group_limit { GroupLimit }
 import ./hint { Hint }
 import ./hints { Hints, is_allowed }
 import ./placement { Placement }
-import ./problem { Problem }
 import ./solve { NotFound, Options }
 
 pub data Grouping {
@@ -66,11 +65,9 @@ pub fn find(
 
   claim if hints.anchors.size > max_groups { fails NotFound(:too_few_groups(_)) }
 
-  bundles = Bundles.of(hints)
-  solve.check_room(hints, bundles, max_groups)
-  problem = Problem.new(distances, bundles, min(max_groups, bundles.count()))
+  problem = solve.prepare(distances, hints, max_groups)
   layout = solve.best_layout(problem, options)
-  group_of = checked(item_groups(bundles, layout.group_of), hints, max_groups)
+  group_of = checked(item_groups(problem.bundles, layout.group_of), hints, max_groups)
   marked(group_of, hints, max_groups)
 }
 

@@ -3,6 +3,7 @@ import ./bundles { Bundles }
 import ./distances { Distances }
 import ./hints { Hints }
 import ./plain { is_a_gain, keeps_rivals_apart, moved_with_rivals, plain_cost }
+import ./problem { problem_with_groups }
 import ./starts { Scale, Start }
 
 test "no move or swap beats an improved layout" (seed: u32, scale: Scale) {
@@ -154,7 +155,7 @@ test "no move or swap beats an improved layout of a long strip" {
 
 fn expect_well_improved(start: Start) {
   bundles = Bundles.of(start.hints)
-  problem = Problem.new(start.distances, bundles, start.group_count)
+  problem = problem_with_groups(start.distances, bundles, start.group_count)
   before = start.bundle_groups(bundles)
   layout = to_local_optimum(problem, before)
   cost = plain_cost(problem, layout.group_of)
@@ -180,7 +181,7 @@ test "a large bundle stays put when every place for it costs the same" {
   // The bundle is alone, alone with a group to spare, or with one of the three other items.
   (group_count, start) = each((4, [0, 1, 2, 3]), (5, [0, 1, 2, 3]), (3, [0, 1, 2, 0]))
   bundles = Bundles.of(hints)
-  problem = Problem.new(distances, bundles, group_count)
+  problem = problem_with_groups(distances, bundles, group_count)
   var layout = Layout.of(problem, copy start[..])
   _ = descend(problem, edit layout, 1)
   expect layout.group_of[0] == 0

@@ -3,6 +3,7 @@ import ./bundles { Bundles }
 import ./hint { Hint }
 import ./hints { Hints }
 import ./plain { is_close }
+import ./problem { problem_with_groups }
 import ./starts { Scale, draw_distances }
 
 // A sum that's wrong makes moves look helpful that aren't, and hides those that are.
@@ -12,7 +13,7 @@ test "a layout's sums stay true, whatever has passed through them" (seed: u32, s
   distances = draw_distances(count, scale, edit rng)
   joins = List.filled_by(rng.below(count / 2), _ => Hint.join(rng.below(count), rng.below(count)))
   bundles = Bundles.of(Hints.of(count, joins))
-  problem = Problem.new(distances, bundles, group_count)
+  problem = problem_with_groups(distances, bundles, group_count)
   var layout = Layout.of(problem, bundles.members.map(_ => rng.below(group_count)))
   for _ in 0..100 {
     bundle = rng.below(bundles.count())

@@ -4,11 +4,12 @@
 import bitset { BitSet }
 import ./bundles { Bundles }
 import ./distances { Distances }
+import ./group_limit { GroupLimit }
 import ./hints { Hints }
 
 pub type Problem {
   pub readonly distances: read Distances,
-  pub readonly bundles: read Bundles,
+  pub readonly bundles: Bundles,
   pub readonly group_count: Size,
   // For each bundle, the sum of the distances between its own pairs of items.
   pub readonly inner: List<F64>,
@@ -22,10 +23,20 @@ pub type Problem {
 // From this size on, those sums take no more than a sixteenth of the distances' memory.
 pub const large_size = 32
 
-pub fn Problem.new(distances: Distances, bundles: Bundles, group_count: Size) -> Problem {
-  inner = sums_within(distances, bundles)
-  to_large = sums_to_large(distances, bundles)
-  Problem { distances, bundles, group_count, inner, to_large, rival_sets: rival_sets(bundles) }
+pub fn Problem.new(distances: Distances, take bundles: Bundles, max_groups: GroupLimit) -> Problem {
+  Problem {
+    distances,
+    group_count: usable_groups(bundles, max_groups),
+    inner: sums_within(distances, bundles),
+    to_large: sums_to_large(distances, bundles),
+    rival_sets: rival_sets(bundles),
+    bundles,
+  }
+}
+
+// A limit may be huge, but no more groups can be in use than there are bundles.
+fn usable_groups(bundles: Bundles, max_groups: GroupLimit) -> Size {
+  min(max_groups, bundles.count())
 }
 
 fn rival_sets(bundles: Bundles) -> List<BitSet> {
@@ -48,8 +59,8 @@ fn sums_to_large(distances: Distances, bundles: Bundles) -> Map<Int, List<F64>> 
 }
 
 // The sums don't depend on the limit, so one problem serves a whole range of limits.
-pub fn Problem.set_limit(edit self, max_groups: Int) {
-  @group_count = min(max_groups, @bundles.count())
+pub fn Problem.set_limit(edit self, max_groups: GroupLimit) {
+  @group_count = usable_groups(@bundles, max_groups)
 }
 
 // The sum of the distances to a bundle's items from some others.
@@ -65,8 +76,8 @@ pub spec fn Problem.is_for(self, hints: Hints, max_groups: Int) -> Bool {
 // Whether this is the problem that the hints give, whatever the limit.
 pub spec fn Problem.is_made_from(self, hints: Hints) -> Bool {
   (Bundles.of(hints) returns _)
-    and (Problem.new(@distances, Bundles.of(hints), 0) returns _)
-    and @has_same_items(Problem.new(@distances, Bundles.of(hints), 0))
+    and (Problem.new(@distances, Bundles.of(hints), 1) returns _)
+    and @has_same_items(Problem.new(@distances, Bundles.of(hints), 1))
 }
 
 // Whether the two differ in nothing but the limit.

@@ -101,9 +101,7 @@ pub fn next(
 
   claim if hints.anchors.size > max_groups { fails NotFound(:too_few_groups(_)) }
 
-  bundles = Bundles.of(hints)
-  solve.check_room(hints, bundles, max_groups)
-  problem = Problem.new(distances, bundles, min(max_groups, bundles.count()))
+  problem = solve.prepare(distances, hints, max_groups)
   pick(problem, solve.best_layout(problem, options), hints, max_groups, aside, options)
 }
 
@@ -121,9 +119,7 @@ pub fn next_in_range(
 
   claim if hints.anchors.size > range.highest { fails NotFound(:too_few_groups(_)) }
 
-  bundles = Bundles.of(hints)
-  solve.check_room(hints, bundles, range.highest)
-  var problem = Problem.new(distances, bundles, min(range.highest, bundles.count()))
+  var problem = solve.prepare(distances, hints, range.highest)
   (chosen, _) = choice.try_each(edit problem, hints, range, options)
 
   // The chosen limit mustn't settle anything, so the layout gets empty groups up to the highest.

@@ -1,13 +1,13 @@
 import ./distances { Distances }
 import ./hint { Hint }
 import ./hints { Hints }
-import ./problem { Problem }
+import ./problem { problem_with_groups }
 
 // The items lie on a line, and `group_of` puts each bundle in one of four groups.
 fn fits_of(places: [Int], group_of: [Int], given: [Hint] = []) -> List<F64> {
   distances = Distances.by(places.size, (a, b) => F64((places[a] - places[b]).abs()))
   bundles = Bundles.of(Hints.of(places.size, given))
-  item_fits(bundles, Layout.of(Problem.new(distances, bundles, 4), copy group_of))
+  item_fits(bundles, Layout.of(problem_with_groups(distances, bundles, 4), copy group_of))
 }
 
 test "a fit compares an item's own group with the nearest other one, and is 0 if it's alone" {

@@ -1,6 +1,7 @@
 import random
 import ./bundles { Bundles }
 import ./plain { is_close, keeps_rivals_apart, plain_cost }
+import ./problem { problem_with_groups }
 import ./starts { Scale, Start }
 
 test "skipping ahead keeps rivals apart, and either lowers the cost or changes nothing" (
@@ -13,7 +14,7 @@ test "skipping ahead keeps rivals apart, and either lowers the cost or changes n
   start.draw_hints(rng.below(2 * count), count, edit rng)
 
   bundles = Bundles.of(start.hints)
-  problem = Problem.new(start.distances, bundles, group_count)
+  problem = problem_with_groups(start.distances, bundles, group_count)
   before = start.bundle_groups(bundles)
   var layout = Layout.of(problem, before)
   if ahead(problem, edit layout, rng.between(1, 4 * count)) {

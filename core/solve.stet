@@ -2,6 +2,7 @@
 
 import random
 import ./bundles { Bundles }
+import ./distances { Distances }
 import ./group_limit { GroupLimit }
 import ./hints { Hints }
 import ./improve
@@ -35,6 +36,26 @@ NotFound is Shown {
       :gave_up => "the search gave up, and a higher search_limit may find an answer"
     }
   }
+}
+
+// The first step of every call that groups or asks. With a range, the limit is the highest.
+pub fn prepare(distances: Distances, hints: Hints, max_groups: GroupLimit) -> Problem
+    fails NotFound {
+  claim if succeeds {
+    result.is_for(hints, max_groups)
+      and result.is_made_from(hints)
+      and are_mutual(result.bundles.rivals)
+  }
+
+  claim succeeds == (hints.anchors.size <= max_groups)
+  claim never fails NotFound(:gave_up)
+  claim if fails NotFound(:too_few_groups(items)) {
+    group_limit.is_too_low(max_groups, items, hints)
+  }
+
+  bundles = Bundles.of(hints)
+  check_room(hints, bundles, max_groups)
+  Problem.new(distances, bundles, max_groups)
 }
 
 // Confirmed groups are all separate, so it takes no search to see that there are too many. A search
