@@ -38,8 +38,8 @@ pub spec fn Aside.leaves_some(self, bundles: Bundles, bundle: Int) -> Bool {
 }
 
 // Whether each of these items is in a bundle that has an item at hand.
-pub spec fn Aside.leaves_some_with_each(self, bundles: Bundles, anchors: [Int]) -> Bool {
-  every anchor in anchors {
-    0 <= anchor < bundles.of_item.size and @leaves_some(bundles, bundles.of_item[anchor])
+pub spec fn Aside.leaves_some_with_each(self, bundles: Bundles, others: [Int]) -> Bool {
+  every item in others {
+    0 <= item < bundles.of_item.size and @leaves_some(bundles, bundles.of_item[item])
   }
 }

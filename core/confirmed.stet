@@ -9,9 +9,9 @@ pub spec fn are_right(anchors: [Int], links: Links) -> Bool {
     and every item in 0..links.bundle_of.size { not is_left_out(item, anchors, links) }
 }
 
-pub spec fn are_all_apart(anchors: [Int], links: Links) -> Bool {
-  (every anchor in anchors { 0 <= anchor < links.bundle_of.size }) and every i, one in anchors {
-    every j, other in anchors { i == j or links.are_apart(one, other) }
+pub spec fn are_all_apart(items: [Int], links: Links) -> Bool {
+  (every item in items { 0 <= item < links.bundle_of.size }) and every i, one in items {
+    every j, other in items { i == j or links.are_apart(one, other) }
   }
 }
 
@@ -21,10 +21,6 @@ pub spec fn is_left_out(item: Int, anchors: [Int], links: Links) -> Bool {
   } else {
     every anchor in anchors { links.are_apart(item, anchor) }
   }
-}
-
-pub fn has(anchors: [Int], links: Links, item: Int) -> Bool {
-  anchors.any(anchor => links.bundle_of[anchor] == links.bundle_of[item])
 }
 
 // An item of each bundle that may become separate from every confirmed group when a joins b.
@@ -39,8 +35,8 @@ pub fn candidates_after_join(anchors: [Int], links: Links, a: Int, b: Int) -> Li
   }
 
   if anchors.is_empty() { return [] }
-  if has(anchors, links, a) { return rivals_of(links, b) }
-  if has(anchors, links, b) { return rivals_of(links, a) }
+  if links.is_with_any(a, anchors) { return rivals_of(links, b) }
+  if links.is_with_any(b, anchors) { return rivals_of(links, a) }
   [a]
 }
 

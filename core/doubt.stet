@@ -5,29 +5,29 @@ import ./hints { Hints }
 import ./layout { Layout }
 import ./problem { Problem }
 
-// The bundles at hand that may or may not belong with one of the anchors, least certain first. The
-// anchors are items that are all in different groups of the layout.
+// The bundles at hand that may or may not belong with one of the targets, least certain first. The
+// targets are items that are all in different groups of the layout.
 pub fn least_certain_first(
   problem: Problem,
   layout: Layout,
   known: Hints,
-  anchors: [Int],
+  targets: [Int],
   aside: Aside,
 ) -> List<Int> {
   claim every bundle in result { aside.leaves_some(problem.bundles, bundle) }
   claim if result.is_empty() {
     every bundle, items in problem.bundles.members {
-      if aside.leaves_some(problem.bundles, bundle) { known.settle(items[0], anchors) }
+      if aside.leaves_some(problem.bundles, bundle) { known.settle(items[0], targets) }
     }
   }
 
   var ranked = List<(F64, Int)>()
   for bundle, items in problem.bundles.members {
     if not aside.can_ask(problem.bundles, bundle) { continue }
-    if anchors.all(anchor => known.relation(items[0], anchor) != :unknown) { continue }
-    ruled_out = anchors
-      .filter(anchor => known.relation(items[0], anchor) == :apart)
-      .map(anchor => layout.group_of_item(problem, anchor))
+    if targets.all(target => known.relation(items[0], target) != :unknown) { continue }
+    ruled_out = targets
+      .filter(target => known.relation(items[0], target) == :apart)
+      .map(target => layout.group_of_item(problem, target))
     ranked.push((doubt(problem, layout, bundle, Set.of(ruled_out)), bundle))
   }
 
@@ -52,29 +52,29 @@ fn doubt(problem: Problem, layout: Layout, bundle: Int, ruled_out: Set<Int>) -> 
   if nearest == second { 1.0 } else { nearest / second }
 }
 
-// The anchors, starting with the one that a bundle most likely belongs with. None is its own item.
-pub fn likeliest_first(problem: Problem, layout: Layout, bundle: Int, anchors: [Int]) -> List<Int> {
-  claim every anchor in result { anchors.has(anchor) }
+// The targets, starting with the one that a bundle most likely belongs with. None is its own item.
+pub fn likeliest_first(problem: Problem, layout: Layout, bundle: Int, targets: [Int]) -> List<Int> {
+  claim every target in result { targets.has(target) }
 
-  anchors.sorted_by(anchor => {
-    layout.mean_to_whole_group(problem, bundle, layout.group_of_item(problem, anchor))
-      else panic("the anchor is another item of its group")
+  targets.sorted_by(target => {
+    layout.mean_to_whole_group(problem, bundle, layout.group_of_item(problem, target))
+      else panic("the target is another item of its group")
   })
 }
 
 // Items can only be compared with the confirmed groups that are at hand. If there are none, or if
-// some bundles at hand are apart from them all, those stand in for more groups. Returns the anchors
-// and then an item of each stand-in, which are all apart.
+// some bundles at hand are apart from them all, those stand in for more groups. It's given the
+// anchors at hand, and adds an item of each stand-in. Those targets are all apart.
 pub fn with_stand_ins(
   problem: Problem,
   layout: Layout,
   known: Hints,
-  take anchors: List<Int>,
+  take targets: List<Int>,
   aside: Aside,
 ) -> List<Int> {
-  proved require known.keep_apart(anchors), aside.leaves_some_with_each(problem.bundles, anchors)
+  proved require known.keep_apart(targets), aside.leaves_some_with_each(problem.bundles, targets)
   proved require problem.bundles.are_whole(), problem.bundles.of_item.size == known.item_count()
-  claim (old anchors).is_prefix_of(result) and known.keep_apart(result)
+  claim (old targets).is_prefix_of(result) and known.keep_apart(result)
   claim aside.leaves_some_with_each(problem.bundles, result)
 
   // No bundle at hand is left out.
@@ -82,39 +82,39 @@ pub fn with_stand_ins(
     if aside.leaves_some(problem.bundles, bundle) { known.leave_room(items[0], result) }
   }
 
-  candidates = stand_in_order(problem, layout, known, anchors, aside)
+  candidates = stand_in_order(problem, layout, known, targets, aside)
   for at, item in candidates {
-    invariant (old anchors).is_prefix_of(anchors) and known.keep_apart(anchors)
-    invariant aside.leaves_some_with_each(problem.bundles, anchors)
-    invariant every done in candidates[..at] { known.leave_room(done, anchors) }
+    invariant (old targets).is_prefix_of(targets) and known.keep_apart(targets)
+    invariant aside.leaves_some_with_each(problem.bundles, targets)
+    invariant every done in candidates[..at] { known.leave_room(done, targets) }
 
-    if known.is_apart_from_all(item, anchors) { anchors.push(item) }
+    if known.is_apart_from_all(item, targets) { targets.push(item) }
   }
 
-  anchors
+  targets
 }
 
-// The first item of each bundle at hand that's apart from all the anchors. The one with the most
+// The first item of each bundle at hand that's apart from all the targets. The one with the most
 // rivals comes first, as it leaves the most room for others. Until a group is confirmed there are
 // no rivals, so it's the largest, or of several, the one whose place is most certain.
 fn stand_in_order(
   problem: Problem,
   layout: Layout,
   known: Hints,
-  anchors: [Int],
+  targets: [Int],
   aside: Aside,
 ) -> List<Int> {
   proved require problem.bundles.are_whole()
   claim aside.leaves_some_with_each(problem.bundles, result)
   claim every bundle, items in problem.bundles.members {
     if aside.leaves_some(problem.bundles, bundle) {
-      result.has(items[0]) or known.leave_room(items[0], anchors)
+      result.has(items[0]) or known.leave_room(items[0], targets)
     }
   }
 
   var items = List<Int>()
   for bundle, members in problem.bundles.members {
-    if aside.can_ask(problem.bundles, bundle) and known.is_apart_from_all(members[0], anchors) {
+    if aside.can_ask(problem.bundles, bundle) and known.is_apart_from_all(members[0], targets) {
       items.push(members[0])
     }
   }

@@ -68,24 +68,24 @@ pub spec fn Hints.settle(self, item: Int, others: [Int]) -> Bool {
   }
 }
 
-internal spec fn Hints.keep_apart(self, anchors: [Int]) -> Bool {
-  confirmed.are_all_apart(anchors, @links)
+internal spec fn Hints.keep_apart(self, targets: [Int]) -> Bool {
+  confirmed.are_all_apart(targets, @links)
 }
 
-// Whether one of the anchors isn't known to be apart from the item.
-internal spec fn Hints.leave_room(self, item: Int, anchors: [Int]) -> Bool {
-  any anchor in anchors { not @links.are_apart(item, anchor) }
+// Whether one of the targets isn't known to be apart from the item.
+internal spec fn Hints.leave_room(self, item: Int, targets: [Int]) -> Bool {
+  any target in targets { not @links.are_apart(item, target) }
 }
 
-// An item that the anchors all settle, and that isn't apart from them all, is together with one.
-pub proof fn placed_items_are_known(hints: Hints, anchors: [Int], a: Int, b: Int) {
-  require hints.keep_apart(anchors), hints.leave_room(a, anchors), hints.leave_room(b, anchors)
-  require hints.settle(a, anchors), hints.settle(b, anchors)
+// An item that the targets all settle, and that isn't apart from them all, is together with one.
+pub proof fn placed_items_are_known(hints: Hints, targets: [Int], a: Int, b: Int) {
+  require hints.keep_apart(targets), hints.leave_room(a, targets), hints.leave_room(b, targets)
+  require hints.settle(a, targets), hints.settle(b, targets)
   claim hints.relation(a, b) != :unknown
 
-  // Their anchors are then the same, or else apart.
+  // Their targets are then the same, or else apart.
   prove every item in [a, b] {
-    any anchor in anchors { hints.links.are_together(item, anchor) }
+    any target in targets { hints.links.are_together(item, target) }
   }
 }
 
@@ -253,48 +253,48 @@ pub fn Hints.retract(edit self, hint: Hint) -> Bool {
   true
 }
 
-// The anchors are items that are all apart. Once there's one for each group that there can be, an
+// The targets are items that are all apart. Once there's one for each group that there can be, an
 // item that's separate from all but one of them belongs with that one. This adds those joins, and
 // any that they lead to in the same way.
-internal fn Hints.eliminate(edit self, anchors: [Int], max_groups: Int) {
-  proved require @keep_apart(anchors)
+internal fn Hints.eliminate(edit self, targets: [Int], max_groups: Int) {
+  proved require @keep_apart(targets)
   claim @follow_from(old self, max_groups)
 
-  if anchors.size != max_groups { return }
+  if targets.size != max_groups { return }
 
   var waiting = List.filled_by(@item_count(), item => item)
   while waiting.pop() is some(item) {
     invariant @follow_from(old self, max_groups)
 
-    if @rival_names(item).size < max_groups - 1 or confirmed.has(anchors, @links, item) { continue }
+    if @rival_names(item).size < max_groups - 1 or @links.is_with_any(item, targets) { continue }
 
-    [anchor] = anchors.filter(other => @relation(item, other) == :unknown) else continue
+    [target] = targets.filter(other => @relation(item, other) == :unknown) else continue
     prove every group_of: List<Int> {
-      if is_allowed(group_of, old self, max_groups) { obeys(group_of, :join(item, anchor)) }
+      if is_allowed(group_of, old self, max_groups) { obeys(group_of, :join(item, target)) }
     } by {
-      has_an_anchor(old self, anchors, group_of, max_groups, item)
+      has_a_target(old self, targets, group_of, max_groups, item)
     }
 
     waiting.extend(@rival_names(item).keys())
-    @add(:join(item, anchor)) catch _ { panic("a hint about an unknown pair is accepted") }
+    @add(:join(item, target)) catch _ { panic("a hint about an unknown pair is accepted") }
   }
 }
 
-// With as many anchors as groups, each item's group has one.
-proof fn has_an_anchor(
+// With as many targets as groups, each item's group has one.
+proof fn has_a_target(
   hints: Hints,
-  anchors: [Int],
+  targets: [Int],
   group_of: List<Int>,
   max_groups: Int,
   item: Int,
 ) {
   require is_allowed(group_of, hints, max_groups),
-    hints.keep_apart(anchors),
-    anchors.size >= max_groups,
+    hints.keep_apart(targets),
+    targets.size >= max_groups,
     0 <= item < group_of.size
-  claim any anchor in anchors { group_of[anchor] == group_of[item] }
+  claim any target in targets { group_of[target] == group_of[item] }
 
-  groups = anchors.map(anchor => group_of.get(anchor) else 0)
+  groups = targets.map(target => group_of.get(target) else 0)
   if not groups.has(group_of[item]) {
     pigeonhole_in_range(groups + [group_of[item]], group => group, 0, max_groups)
   }

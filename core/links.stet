@@ -90,6 +90,10 @@ pub fn Links.relation(self, a: Int, b: Int) -> Relation {
   if @rivals[@bundle_of[a]].has(@bundle_of[b]) { :apart } else { :unknown }
 }
 
+pub fn Links.is_with_any(self, item: Int, others: [Int]) -> Bool {
+  others.any(other => @bundle_of[other] == @bundle_of[item])
+}
+
 pub fn Links.separate(edit self, a: Int, b: Int) {
   require 0 <= a < @bundle_of.size, 0 <= b < @bundle_of.size, @relation(a, b) == :unknown
   claim @keeps(old self) and @relation(a, b) == :apart
