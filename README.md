@@ -266,7 +266,7 @@ Those like the last two below take fifteen to twenty times as long.
 | 4,000 items in order, each separate from the next, in 3 or 5 groups | 2.5 s | 0.7 s with no hints |
 | The same chain, but numbered at random, in 3 groups | 2.7 s | 0.5 s with no hints |
 | 2,000 items in order, each separate from the next four, in 10 groups | 2.2 s | 0.3 s with no hints |
-| Two catalogues of 1,000 things, with every pair within each separated | 16 to 19 s, or 10 s at best | 3 s with no hints |
+| Two catalogues of 1,000 things, with every pair within each separated | 16 to 19 s, though other runs took 8 to 14 s | 3 s with no hints |
 | 2,000 items in order, each separate from the next eight, in 20 groups | 5.5 s | 0.3 s with no hints |
 | 2,000 items, with 20,000 scattered pairs at every size from 1e120 to 1e300 | 7 s | 0.5 s with sizes up to 1e6 |
 
